@@ -1,8 +1,7 @@
 // One room and the players in it. A method returns what each of them is to be told.
 import ./command { Name }
+import ./page { max_players }
 import ./refusal { Refusal }
-
-const max_players = 4
 
 pub type ClientId = distinct Int
 pub data Message { to: ClientId, text: Text }

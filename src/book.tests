@@ -1,0 +1,42 @@
+fn plain_sheet(letter: Char) -> Sheet { Sheet(letter, 0, (:caster, :gift), (:rivals, :curse)) }
+
+fn book_of(letters: Str) -> Book { Book(letters.char_list().map(plain_sheet)) }
+
+fn label<Words>(page: Page<Words>) -> Text { "{page.id.sheet}{page.id.number}" }
+
+fn Book.openings(self) -> Text {
+  List
+    .filled_by(@last_opening(), i => @opening(i + 1))
+    .map(opening => "{label(opening.left)}|{label(opening.right)}")
+    .join(" ")
+}
+
+expect book_of("A").openings() == "A2|A3"
+expect book_of("ABC").openings() == "A2|B1 B2|C1 C2|C3 C4|B3 B4|A3"
+
+test "inserting a sheet splits an opening in each half of the book" {
+  var book = book_of("AB")
+  book.insert(1, plain_sheet('C'))
+  expect book.openings() == "A2|C1 C2|B1 B2|B3 B4|C3 C4|A3"
+}
+
+test "refolding a sheet rewrites four spells, and doing it again restores them" {
+  var book = book_of("ABC")
+  book.refold(1)
+  expect book.openings() == "A2|B3 B4|C1 C2|C3 C4|B1 B2|A3"
+  book.refold(1)
+  expect book == book_of("ABC")
+}
+
+test "moving the cover to the center brings its outside into play" {
+  var book = book_of("ABC")
+  book.move(0, 2)
+  expect book.openings() == "B2|C1 C2|A1 A2|A3 A4|C3 C4|B3"
+}
+
+test "only its scribe can read a new sheet" {
+  opening = book_of("A").opening(1)
+  expect opening.left.seen_by(0) == :rivals and opening.right.seen_by(0) == :curse
+  viewer = each(1, 2, 3)
+  expect opening.left.seen_by(viewer) is none and opening.right.seen_by(viewer) is none
+}

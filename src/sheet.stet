@@ -1,0 +1,39 @@
+// A folded sheet. Each of its two faces has a left page and a right page.
+import ./page { Effect, Page, PageId, Seat, Target }
+
+pub data Face { left: Page<Target>, right: Page<Effect> }
+
+pub type Sheet {
+  pub readonly letter: Char,
+  pub readonly scribe: Seat,
+  pub readonly outside: Face,
+  pub readonly inside: Face,
+}
+
+pub fn Sheet.new(
+  letter: Char,
+  scribe: Seat,
+  outside: (Target, Effect),
+  inside: (Target, Effect),
+) -> Sheet {
+  Sheet {
+    letter,
+    scribe,
+    outside: Face {
+      left: page.new(PageId { sheet: letter, number: 4 }, scribe, outside.0),
+      right: page.new(PageId { sheet: letter, number: 1 }, scribe, outside.1),
+    },
+    inside: Face {
+      left: page.new(PageId { sheet: letter, number: 2 }, scribe, inside.0),
+      right: page.new(PageId { sheet: letter, number: 3 }, scribe, inside.1),
+    },
+  }
+}
+
+// The same sheet, folded the other way. Its pages 1, 2, 3, 4 then read 3, 4, 1, 2.
+pub fn Sheet.inside_out(self) -> Sheet {
+  claim result.outside == @inside and result.inside == @outside
+  claim result.letter == @letter and result.scribe == @scribe
+
+  Sheet { ..self, outside: @inside, inside: @outside }
+}
