@@ -1,10 +1,12 @@
 // The binding. Only the order of whole sheets is stored, and which pages face each other is worked
 // out from that, so no page can move by itself.
-import ./page { Effect, Page, Target }
-import ./sheet { Sheet }
+import ./page { Effect, Page, PageId, Seat, Target }
+import ./sheet { Face, Sheet, Side }
 
-// The sheets go from the cover to the center, each lying inside the one before it.
-pub type Book { pub readonly sheets: List<Sheet> }
+pub type Book {
+  pub readonly sheets: List<Sheet>,  // from the cover to the center, each inside the one before
+  pub readonly spent: List<(PageId, PageId)> = [],  // the pairs of pages that have been cast
+}
 
 pub fn Book.new(take sheets: List<Sheet>) -> Book { Book { sheets } }
 
@@ -45,6 +47,26 @@ pub fn Book.last_opening(self) -> Int { 2 * @sheets.size - 1 }
 
 pub fn Book.has_opening(self, number: Int) -> Bool { 1 <= number <= @last_opening() }
 
+// Where a face is. The cover has depth 0.
+data Place { depth: Int, side: Side }
+
+// Turning the pages leads inward as far as the center, and then outward again.
+fn Book.left_place(self, number: Int) -> Place {
+  if number <= @sheets.size {
+    Place { depth: number - 1, side: :inside }
+  } else {
+    Place { depth: 2 * @sheets.size - number, side: :outside }
+  }
+}
+
+fn Book.right_place(self, number: Int) -> Place {
+  if number < @sheets.size {
+    Place { depth: number, side: :outside }
+  } else {
+    Place { depth: 2 * @sheets.size - number - 1, side: :inside }
+  }
+}
+
 pub fn Book.opening(self, number: Int) -> Opening {
   require @has_opening(number)
 
@@ -52,23 +74,74 @@ pub fn Book.opening(self, number: Int) -> Opening {
   claim reading_order(@sheets)[2 * number - 1] == :left(result.left)
   claim reading_order(@sheets)[2 * number] == :right(result.right)
 
-  center = @sheets.size
-  if number < center {
-    proof pages_of_sheet(@sheets, number - 1)
-    proof pages_of_sheet(@sheets, number)
-    Opening { left: @sheets[number - 1].inside.left, right: @sheets[number].outside.right }
-  } else if number == center {
-    proof pages_of_sheet(@sheets, center - 1)
-    Opening { left: @sheets[center - 1].inside.left, right: @sheets[center - 1].inside.right }
-  } else {
-    depth = 2 * center - number
-    proof pages_of_sheet(@sheets, depth)
-    proof pages_of_sheet(@sheets, depth - 1)
-    Opening { left: @sheets[depth].outside.left, right: @sheets[depth - 1].inside.right }
+  left = @left_place(number)
+  right = @right_place(number)
+  proof pages_of_sheet(@sheets, left.depth)
+  proof pages_of_sheet(@sheets, right.depth)
+  Opening {
+    left: @sheets[left.depth].face(left.side).left,
+    right: @sheets[right.depth].face(right.side).right,
   }
 }
 
-// ## Moving sheets. The cover has depth 0.
+// ## Casting
+
+// The scribe is whoever contributed the left page.
+pub data Spell { target: Target, effect: Effect, scribe: Seat }
+
+pub spec fn Opening.spell(self) -> Spell {
+  Spell { target: @left.written(), effect: @right.written(), scribe: @left.scribe }
+}
+
+pub fn Book.is_spent(self, number: Int) -> Bool {
+  opening = @opening(number)
+  @spent.has((opening.left.id, opening.right.id))
+}
+
+// The sheet whose page is on the right of an opening.
+pub fn Book.depth_of_effect(self, number: Int) -> Int { @right_place(number).depth }
+
+// Whether `after` is `before`, with each page opened if it's flagged and untouched if it isn't.
+spec fn opens_only(before: Face, after: Face, opens_left: Bool, opens_right: Bool) -> Bool {
+  after.left == (if opens_left { before.left.opened() } else { before.left })
+    and after.right == (if opens_right { before.right.opened() } else { before.right })
+}
+
+// Whether the sheets are as they were, except that the two pages of one opening have been opened.
+// The positions in reading order are those of `pages_of_sheet`.
+pub spec fn is_opened_at(before: [Sheet], after: [Sheet], number: Int) -> Bool {
+  after.size == before.size and every depth in 0..before.size {
+    front = 2 * depth
+    back = 4 * before.size - 2 * depth - 2
+    left = 2 * number - 1
+    right = 2 * number
+    after[depth].letter == before[depth].letter
+      and after[depth].scribe == before[depth].scribe
+      and opens_only(before[depth].outside, after[depth].outside, back + 1 == left, front == right)
+      and opens_only(before[depth].inside, after[depth].inside, front + 1 == left, back == right)
+  }
+}
+
+pub fn Book.open(edit self, number: Int) -> Spell {
+  require @has_opening(number)
+
+  // **Spells.** The spell is what the two facing pages say, and no other page is shown or changed.
+  claim result == (old self).opening(number).spell()
+  claim is_opened_at(old @sheets, @sheets, number)
+  claim @is_spent(number)
+
+  opening = @opening(number)
+  left = @left_place(number)
+  right = @right_place(number)
+  @spent.push((opening.left.id, opening.right.id))
+  Spell {
+    target: @sheets[left.depth].open_left(left.side),
+    effect: @sheets[right.depth].open_right(right.side),
+    scribe: opening.left.scribe,
+  }
+}
+
+// ## Moving sheets
 
 pub fn Book.insert(edit self, depth: Int, sheet: Sheet) {
   require 0 <= depth <= @sheets.size

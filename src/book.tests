@@ -40,3 +40,27 @@ test "only its scribe can read a new sheet" {
   viewer = each(1, 2, 3)
   expect opening.left.seen_by(viewer) is none and opening.right.seen_by(viewer) is none
 }
+
+test "opening the book shows two pages, which stay known when their sheets move" {
+  var book = book_of("AB")
+  expect book.open(1) == Spell { target: :rivals, effect: :gift, scribe: 0 }
+  expect book.opening(1).left.seen_by(1) == :rivals and book.opening(1).right.seen_by(1) == :gift
+  expect book.opening(2).left.seen_by(1) is none and book.opening(3).right.seen_by(1) is none
+
+  book.move(0, 1)
+  expect book.opening(2).left.seen_by(1) == :rivals and book.opening(2).right.seen_by(1) is none
+}
+
+test "a pair of pages is spent whenever they meet again, but not with other partners" {
+  var book = book_of("AB")
+  _ = book.open(1)
+  expect book.is_spent(1) and not book.is_spent(2) and not book.is_spent(3)
+
+  book.refold(1)
+  expect not book.is_spent(1)
+  book.refold(0)
+  expect book.openings() == "A4|B3 B4|B1 B2|A1" and not book.is_spent(3)
+  book.refold(0)
+  book.refold(1)
+  expect book.is_spent(1)
+}

@@ -44,3 +44,13 @@ pub fn Page.seen_by<Words: Copy + Equal>(self, viewer: Seat) -> Words? {
 
   if @is_opened or viewer == @scribe { @words } else { none }
 }
+
+// Shows the page to everyone, for good.
+pub fn Page.open<Words: Copy + Equal>(edit self) -> Words {
+  claim self == (old self).opened() and result == @written()
+
+  @is_opened = true
+  @words
+}
+
+pub spec fn Page.opened<Words: Copy>(self) -> Page<Words> { Page { ..self, is_opened: true } }

@@ -3,6 +3,8 @@ import ./page { Effect, Page, PageId, Seat, Target }
 
 pub data Face { left: Page<Target>, right: Page<Effect> }
 
+pub type Side = outside | inside
+
 pub type Sheet {
   pub readonly letter: Char,
   pub readonly scribe: Seat,
@@ -36,4 +38,16 @@ pub fn Sheet.inside_out(self) -> Sheet {
   claim result.letter == @letter and result.scribe == @scribe
 
   Sheet { ..self, outside: @inside, inside: @outside }
+}
+
+pub fn Sheet.face(self, side: Side) -> Face {
+  if side is :outside { @outside } else { @inside }
+}
+
+pub fn Sheet.open_left(edit self, side: Side) -> Target {
+  if side is :outside { @outside.left.open() } else { @inside.left.open() }
+}
+
+pub fn Sheet.open_right(edit self, side: Side) -> Effect {
+  if side is :outside { @outside.right.open() } else { @inside.right.open() }
 }
