@@ -1,0 +1,73 @@
+// The enchanted treasures, and who has each one.
+import random
+import ./page { Seat }
+
+pub const pair_bonus = 2  // for each two treasures that share a charm
+
+pub type Charm = moon | ember | tide | thorn
+
+pub table Treasure | title: Str      | charm: Charm | worth: u8 {
+  thimble          | "Moon Thimble"  | :moon        | 1
+  moth             | "Moon Moth"     | :moon        | 2
+  ladder           | "Moon Ladder"   | :moon        | 3
+  mirror           | "Moon Mirror"   | :moon        | 5
+  spoon            | "Ember Spoon"   | :ember       | 1
+  slipper          | "Ember Slipper" | :ember       | 2
+  kettle           | "Ember Kettle"  | :ember       | 3
+  egg              | "Ember Egg"     | :ember       | 5
+  button           | "Tide Button"   | :tide        | 1
+  whistle          | "Tide Whistle"  | :tide        | 2
+  clock            | "Tide Clock"    | :tide        | 3
+  pearl            | "Tide Pearl"    | :tide        | 5
+  comb             | "Thorn Comb"    | :thorn       | 1
+  key              | "Thorn Key"     | :thorn       | 2
+  fiddle           | "Thorn Fiddle"  | :thorn       | 3
+  crown            | "Thorn Crown"   | :thorn       | 5
+}
+
+pub type Treasury {
+  pub readonly hoard: List<Treasure>,  // The last one is on top.
+  holders: Map<Treasure, Seat>,
+}
+  // **Treasures.** Each one is either in the hoard, once, or with one player.
+  claim every treasure: Treasure {
+    @hoard.count(each => each == treasure) == if @holders.has(treasure) { 0 } else { 1 }
+  }
+
+pub fn Treasury.new(edit rng: random.Rng) -> Treasury {
+  var hoard: List<Treasure> = copy Treasure.all
+  rng.shuffle(edit hoard)
+  Treasury { hoard, holders: Map() }
+}
+
+pub fn Treasury.holder(self, treasure: Treasure) -> Seat? { @holders.get(treasure) }
+
+pub fn Treasury.held_by(self, seat: Seat) -> List<Treasure> {
+  Treasure.all.filter(treasure => @holder(treasure) == seat)
+}
+
+pub fn Treasury.score(self, seat: Seat) -> Int {
+  held = @held_by(seat)
+  pairs = Charm.all.sum(charm => held.count(treasure => treasure.charm == charm) / 2)
+  held.sum(treasure => Int(treasure.worth)) + pair_bonus * pairs
+}
+
+// Gives a player the top of the hoard, unless it's empty.
+pub fn Treasury.award(edit self, seat: Seat) -> Treasure? {
+  treasure = try @hoard.pop()
+  @holders[treasure] = seat
+  treasure
+}
+
+pub fn Treasury.hand_over(edit self, treasure: Treasure, to: Seat) {
+  require @holder(treasure) is not none
+
+  @holders[treasure] = to
+}
+
+pub fn Treasury.put_back(edit self, treasure: Treasure) {
+  require @holder(treasure) is not none
+
+  @holders.swap_remove(treasure)
+  @hoard.push(treasure)
+}

@@ -1,0 +1,31 @@
+// A treasury in which each seat holds the listed treasures. The top of its hoard is the last of the
+// rest, in the table's order.
+pub fn holding(hands: [List<Treasure>]) -> Treasury {
+  var holders = Map<Treasure, Seat>()
+  for seat, hand in hands {
+    for treasure in hand { holders[treasure] = seat }
+  }
+
+  Treasury { hoard: Treasure.all.filter(treasure => not holders.has(treasure)), holders }
+}
+
+expect holding([[]]).score(0) == 0
+expect holding([[:thimble, :egg], [:moth]]).score(0) == 6
+expect holding([[:thimble, :moth, :ladder]]).score(0) == 8
+expect holding([[:thimble, :moth, :ladder, :mirror, :comb, :key]]).score(0) == 20
+
+test "a treasure that's put back is the next to be awarded" {
+  var treasury = holding([[:moth], []])
+  treasury.put_back(:moth)
+  expect treasury.award(1) == :moth
+  expect treasury.award(1) == :crown
+  expect treasury.held_by(0) == [] and treasury.held_by(1) == [:moth, :crown]
+}
+
+test "the hoard gives out each treasure once" (seed: u32) {
+  var rng = random.new(seed)
+  var treasury = Treasury(edit rng)
+  for _ in 0..16 { expect treasury.award(0) is not none }
+  expect treasury.award(0) is none
+  expect treasury.held_by(0).size == 16
+}
