@@ -6,4 +6,11 @@ pub table Refusal | message: Str {
   already_seated  | "You're already in a room."
   name_taken      | "Someone in that room has that name."
   room_full       | "That room is full."
+  no_game         | "No game is being played."
+  not_your_turn   | "It isn't your turn."
+  not_in_hand     | "That sheet isn't in your hand."
+  not_in_book     | "That sheet isn't in the book."
+  no_such_depth   | "The depth has to be from 1, the cover, to one past the innermost sheet."
+  no_such_opening | "The book has no opening with that number."
+  spent           | "Those two pages have already been cast together."
 }

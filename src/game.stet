@@ -1,0 +1,101 @@
+// One game, from the deal to its end: whose turn it is, which moves are allowed, and what they do.
+import random
+import ./book { Book, Spell }
+import ./deck
+import ./magic { Fortunes, Hit, PlayerCount }
+import ./page { Seat }
+import ./refusal { Refusal }
+import ./sheet { Sheet }
+import ./treasury { Treasury }
+
+pub const max_turns = 36  // Two, three or four players can share these equally.
+
+pub type Game {
+  pub readonly book: Book,
+  pub readonly loose: List<Sheet>,  // the sheets that are still in their scribes' hands
+  pub readonly fortunes: Fortunes,
+  pub readonly turns_taken: Int = 0,
+  rng: random.Rng,
+}
+  claim @book.sheets.size >= 2 and @book.sheets.size + @loose.size == 12
+  claim 0 <= @turns_taken <= max_turns
+
+// Each player's first sheet starts in the book. Seat 0 moves first.
+pub fn Game.new(players: PlayerCount, seed: u64) -> Game {
+  var rng = random.new(seed)
+  sheets = deck.deal(players, edit rng)
+  fortunes = Fortunes(players, Treasury(edit rng))
+  Game { book: Book(copy sheets[..players]), loose: copy sheets[players..], fortunes, rng }
+}
+
+pub fn Game.current_seat(self) -> Seat { @turns_taken % @fortunes.players }
+
+pub fn Game.is_over(self) -> Bool {
+  @turns_taken == max_turns or @fortunes.treasury.hoard.is_empty()
+}
+
+// The cover has depth 0. A pass is for a player who isn't there to move.
+pub type Move = insert(letter: Char, depth: Int) | refold(letter: Char) | cast(opening: Int) | pass
+
+// What everyone is told about a move.
+pub type Event =
+  | inserted(letter: Char, depth: Int)
+  | refolded(letter: Char)
+  | cast(Casting)
+  | passed
+
+pub data Casting { opening: Int, spell: Spell, hits: List<Hit>, fright: Fright? }
+pub data Fright { letter: Char, from: Int, to: Int }
+
+pub fn Game.play(edit self, seat: Seat, move: Move) -> Event fails Refusal {
+  // **Turns.** Only the player whose turn it is can move, and a refused move changes nothing.
+  claim if succeeds {
+    seat == old @turns_taken % old @fortunes.players and not (old self).is_over()
+  }
+
+  claim if succeeds { @turns_taken == old @turns_taken + 1 }
+  claim if fails { identical(self, old self) }
+
+  if @is_over() { fail Refusal.no_game }
+  if seat != @current_seat() { fail Refusal.not_your_turn }
+  event = match move {
+    :insert(letter, depth) => @insert(seat, letter, depth)
+    :refold(letter) => @refold(letter)
+    :cast(opening) => Event.cast(@cast(seat, opening))
+    :pass => Event.passed
+  }
+
+  @turns_taken += 1
+  event
+}
+
+fn Game.insert(edit self, seat: Seat, letter: Char, depth: Int) -> Event {
+  index = @loose.find_where(sheet => sheet.letter == letter and sheet.scribe == seat)
+    else fail Refusal.not_in_hand
+  if not (0 <= depth <= @book.sheets.size) { fail Refusal.no_such_depth }
+  @book.insert(depth, @loose.remove(index))
+  :inserted(letter, depth)
+}
+
+fn Game.refold(edit self, letter: Char) -> Event {
+  depth = @book.sheets.find_where(sheet => sheet.letter == letter) else fail Refusal.not_in_book
+  @book.refold(depth)
+  :refolded(letter)
+}
+
+fn Game.cast(edit self, caster: Seat, opening: Int) -> Casting {
+  if not @book.has_opening(opening) { fail Refusal.no_such_opening }
+  if @book.is_spent(opening) { fail Refusal.spent }
+  spell = @book.open(opening)
+  hits = @fortunes.resolve(spell, caster)
+  fright = if spell.effect.is_strong { @frighten(@book.depth_of_effect(opening)) } else { none }
+  Casting { opening, spell, hits, fright }
+}
+
+// The sheet bolts to any depth but its own.
+fn Game.frighten(edit self, from: Int) -> Fright {
+  roll = @rng.below(@book.sheets.size - 1)
+  to = if roll < from { roll } else { roll + 1 }
+  @book.move(from, to)
+  Fright { letter: @book.sheets[to].letter, from, to }
+}

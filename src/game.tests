@@ -1,0 +1,73 @@
+import ./page { Effect }
+import ./treasury { Treasure, holding }
+
+// Two players, whose every left page says "caster" and whose every right page has the one effect.
+// Seat 0 is the scribe of A, C, E and so on, and A and B are in the book.
+fn game_of(effect: Effect, seed: u64 = 0) -> Game {
+  letters = "ABCDEFGHIJKL".char_list()
+  sheets = List.filled_by(12, i => Sheet(letters[i], i % 2, (:caster, effect), (:caster, effect)))
+  Game {
+    book: Book(copy sheets[..2]),
+    loose: copy sheets[2..],
+    fortunes: Fortunes(2, holding([])),
+    rng: random.new(seed),
+  }
+}
+
+fn Game.nest(self) -> Text { @book.sheets.map(sheet => "{sheet.letter}").join("") }
+
+test "the sheets are dealt equally, and each player has one in the book" {
+  players = each(2, 3, 4)
+  game = Game(players, 1)
+  for seat in 0..players {
+    expect game.book.sheets.count(sheet => sheet.scribe == seat) == 1
+    expect game.loose.count(sheet => sheet.scribe == seat) == 12 / players - 1
+  }
+}
+
+test "players take turns inserting, refolding and casting" {
+  var game = game_of(:gift)
+  expect game.play(0, :insert('E', 0)) == :inserted('E', 0)
+  expect game.play(1, :insert('D', 3)) == :inserted('D', 3)
+  expect game.play(0, :refold('B')) == :refolded('B')
+  :cast(casting) = game.play(1, :cast(7)) else panic("not a cast")
+  expect casting.hits == [Hit { seat: 1, outcome: :gained(:crown) }] and casting.fright is none
+  expect game.nest() == "EABD"
+}
+
+test "each kind of bad move is refused" {
+  var game = game_of(:gift)
+  expect game.play(1, :cast(1)) fails :not_your_turn
+  expect game.play(0, :insert(each('A', 'D', 'Z'), 0)) fails :not_in_hand
+  expect game.play(0, :insert('C', each(-1, 3))) fails :no_such_depth
+  expect game.play(0, :refold('C')) fails :not_in_book
+  expect game.play(0, :cast(each(0, 4))) fails :no_such_opening
+  _ = game.play(0, :cast(2))
+  expect game.play(1, :cast(2)) fails :spent
+}
+
+test "a strong spell sends the sheet with its effect to any other depth" {
+  effect = each(Effect.bounty, :curse, :plunder)
+  var nests = Set<Text>()
+  for seed in 0..40 {
+    var game = game_of(effect, u64(seed))
+    _ = game.play(0, :insert('C', 2))
+    _ = game.play(1, :cast(1))
+    nests.add(game.nest())
+  }
+
+  expect nests == Set.of<Text>(["BAC", "ACB"])
+}
+
+test "the game ends after its last turn" {
+  var game = game_of(:gift)
+  for turn in 0..36 { _ = game.play(turn % 2, :refold('A')) }
+  expect game.play(0, :refold('A')) fails :no_game
+}
+
+test "the game ends as soon as the hoard is empty" {
+  fortunes = Fortunes(2, holding([Treasure.all.filter(treasure => treasure != :key)]))
+  var game = Game { ..game_of(:gift), fortunes }
+  _ = game.play(0, :cast(1))
+  expect game.play(1, :cast(2)) fails :no_game
+}
