@@ -166,12 +166,20 @@ pub spec fn without(sheets: [Sheet], depth: Int) -> [Sheet] {
   sheets[..depth] + sheets[depth + 1..]
 }
 
+pub spec fn moved(sheets: [Sheet], from: Int, to: Int) -> [Sheet] {
+  require 0 <= from < sheets.size, 0 <= to < sheets.size
+
+  others = without(sheets, from)
+  others[..to] + [sheets[from]] + others[to..]
+}
+
 pub fn Book.move(edit self, from: Int, to: Int) {
   require 0 <= from < @sheets.size, 0 <= to < @sheets.size
 
   // The sheet arrives whole, and the others keep their order.
   claim @sheets.size == old @sheets.size and @sheets[to] == (old @sheets)[from]
   claim without(@sheets, to) == without(old @sheets, from)
+  claim moved(@sheets, to, from) == old @sheets
 
   sheet = @sheets.remove(from)
   @sheets.insert(to, sheet)

@@ -56,6 +56,21 @@ pub fn Game.play(edit self, seat: Seat, move: Move) -> Event fails Refusal {
   claim if succeeds { @turns_taken == old @turns_taken + 1 }
   claim if fails { identical(self, old self) }
 
+  // **Sheets.** Each move does its one thing to the binding.
+  claim if succeeds and move is :insert(letter, depth) {
+    is_insert(old self, self, seat, letter, depth)
+  }
+
+  claim if succeeds and move is :refold(letter) { is_refold(old self, self, letter) }
+  claim if succeeds and move is :cast(opening) {
+    result is :cast(casting) and is_cast(old self, self, opening, casting)
+  }
+
+  claim if move is :pass { @book == old @book and @loose == old @loose }
+
+  // **Treasures.** Only a spell moves one.
+  claim if move is not :cast(_) { identical(@fortunes, old @fortunes) }
+
   if @is_over() { fail Refusal.no_game }
   if seat != @current_seat() { fail Refusal.not_your_turn }
   event = match move {
@@ -98,4 +113,44 @@ fn Game.frighten(edit self, from: Int) -> Fright {
   to = if roll < from { roll } else { roll + 1 }
   @book.move(from, to)
   Fright { letter: @book.sheets[to].letter, from, to }
+}
+
+// ## What each move should do
+
+// One of the player's own sheets goes, whole, from their hand into the nest.
+spec fn is_insert(before: Game, after: Game, seat: Seat, letter: Char, depth: Int) -> Bool {
+  0 <= depth <= before.book.sheets.size and any index in 0..before.loose.size {
+    sheet = before.loose[index]
+    sheet.letter == letter
+      and sheet.scribe == seat
+      and after.loose == book.without(before.loose, index)
+      and after.book.sheets == before.book.sheets[..depth] + [sheet] + before.book.sheets[depth..]
+  }
+}
+
+// One sheet is turned inside out where it lies.
+spec fn is_refold(before: Game, after: Game, letter: Char) -> Bool {
+  sheets = before.book.sheets
+  after.loose == before.loose and any depth in 0..sheets.size {
+    sheets[depth].letter == letter
+      and after.book.sheets == sheets[..depth] + [sheets[depth].inside_out()] + sheets[depth + 1..]
+  }
+}
+
+// The spell is read from the facing pages, and only they are opened. Then one sheet changes its
+// depth if the spell is strong, and none does if it isn't.
+spec fn is_cast(before: Game, after: Game, opening: Int, casting: Casting) -> Bool {
+  sheets = after.book.sheets
+  before.book.has_opening(opening)
+    and casting.spell == before.book.opening(opening).spell()
+    and after.loose == before.loose
+    and if casting.fright is some(Fright { from, to, .. }) {
+      casting.spell.effect.is_strong
+        and from != to
+        and 0 <= from < sheets.size
+        and 0 <= to < sheets.size
+        and book.is_opened_at(before.book.sheets, book.moved(sheets, to, from), opening)
+    } else {
+      not casting.spell.effect.is_strong and book.is_opened_at(before.book.sheets, sheets, opening)
+    }
 }
