@@ -1,9 +1,9 @@
-import ./page { Effect }
+import ./page { Effect, Page, PageId, Target }
 import ./treasury { Treasure, holding }
 
 // Two players, whose every left page says "caster" and whose every right page has the one effect.
 // Seat 0 is the scribe of A, C, E and so on, and A and B are in the book.
-fn game_of(effect: Effect, seed: u64 = 0) -> Game {
+pub fn game_of(effect: Effect, seed: u64 = 0) -> Game {
   letters = "ABCDEFGHIJKL".char_list()
   sheets = List.filled_by(12, i => Sheet(letters[i], i % 2, (:caster, effect), (:caster, effect)))
   Game {
@@ -70,4 +70,33 @@ test "the game ends as soon as the hoard is empty" {
   var game = Game { ..game_of(:gift), fortunes }
   _ = game.play(0, :cast(1))
   expect game.play(1, :cast(2)) fails :no_game
+}
+
+// The same deal, but with other words on each page that `should_change` picks.
+pub fn rewritten(game: Game, should_change: fn(PageId) -> Bool) -> Game {
+  Game {
+    ..game,
+    book: Book(game.book.sheets.map(sheet => rewritten_sheet(sheet, should_change))),
+    loose: game.loose.map(sheet => rewritten_sheet(sheet, should_change)),
+  }
+}
+
+fn rewritten_sheet(sheet: Sheet, should_change: fn(PageId) -> Bool) -> Sheet {
+  faces = [sheet.outside, sheet.inside].map(
+    face => (
+      rewritten_page(face.left, Target.all, should_change),
+      rewritten_page(face.right, Effect.all, should_change),
+    )
+  )
+  Sheet(sheet.letter, sheet.scribe, faces[0], faces[1])
+}
+
+fn rewritten_page<Words: Copy + Equal>(
+  page: Page<Words>,
+  choices: [Words],
+  should_change: fn(PageId) -> Bool,
+) -> Words {
+  words = page.seen_by(page.scribe) else panic("a scribe can read their page")
+  if not should_change(page.id) { return words }
+  choices[((choices.find(words) else panic("every word is a choice")) + 1) % choices.size]
 }

@@ -1,0 +1,93 @@
+import random
+import ./game { game_of, rewritten }
+import ./magic { PlayerCount }
+import ./page { PageId }
+import ./paper { random_move }
+import ./treasury { holding }
+
+const two: List<Name> = ["ann", "bob"]
+const four: List<Name> = ["ann", "bob", "cy", "di"]
+
+test "the board stars a player's secrets, and hides those of others" {
+  var game = game_of(:gift)
+  _ = game.play(0, :cast(1))
+  _ = game.play(1, :insert('D', 2))
+  expect board(game, two, 1) == """
+
+    -- Turn 3 of 36 --
+      ann  5  Thorn Crown (5)
+      bob  0
+    The hoard has 15. From the top: Thorn Fiddle (3), Thorn Key (2), Thorn Comb (1)
+    The book, from cover to center: 1:A 2:B 3:D
+                (cover)  |  ?        A ann
+      1  A ann   caster  |  gift     B bob  spent
+      2  B bob  caster*  |  gift*    D bob
+      3  D bob  caster*  |  gift*    D bob
+      4  D bob  caster*  |  gift*    B bob
+      5  B bob  caster*  |  ?        A ann
+         A ann        ?  |  (cover)
+    Your hand:
+      F  outside: caster* | gift*  inside: caster* | gift*
+      H  outside: caster* | gift*  inside: caster* | gift*
+      J  outside: caster* | gift*  inside: caster* | gift*
+      L  outside: caster* | gift*  inside: caster* | gift*
+
+    """
+}
+
+test "a strong spell is told with its results and the book's fright" {
+  var game = game_of(:bounty)
+  expect narration(game.play(0, :cast(2)), two, 0) == """
+    ann opens the book at 2: caster | BOUNTY
+      ann receives the Thorn Crown (5).
+      ann receives the Thorn Fiddle (3).
+      The book shrieks! Sheet B bolts from depth 2 to depth 1.
+
+    """
+}
+
+expect hit_words(Hit { seat: 1, outcome: :robbed(:egg) }, two, 0)
+  == "ann takes the Ember Egg (5) from bob."
+
+expect ending(Fortunes(2, holding([[:egg], [:moth, :ladder]])), two).ends_with("\nbob wins!\n")
+
+expect ending(Fortunes(3, holding([[:egg], [], [:pearl]])), four[..3])
+  .ends_with("\nann and cy share the win!\n")
+
+// Plays a game at random, and returns all that the viewer is told, with the game as it ended.
+fn transcript(take game: Game, seed: u32, viewer: Seat) -> (Text, Game) {
+  names = four[..game.fortunes.players]
+  var rng = random.new(seed), text = ""
+  while not game.is_over() {
+    text.add(board(game, names, viewer))
+    mover = game.current_seat()
+    event = game.play(mover, random_move(game, edit rng)) catch refusal {
+      text.add(refusal.message)
+      continue
+    }
+
+    text.add(narration(event, names, mover))
+  }
+
+  (text + ending(game.fortunes, names), game)
+}
+
+test "nothing that a player is told depends on others' unopened pages" (
+  players: PlayerCount,
+  seed: u32,
+) {
+  viewer = seed % players
+  dealt = Game(players, seed)
+  (told, ended) = transcript(dealt, seed, viewer)
+
+  var secrets = Set<PageId>()
+  for sheet in ended.book.sheets + ended.loose {
+    if sheet.scribe == viewer { continue }
+    for face in [sheet.outside, sheet.inside] {
+      if not face.left.is_opened { secrets.add(face.left.id) }
+      if not face.right.is_opened { secrets.add(face.right.id) }
+    }
+  }
+
+  expect transcript(rewritten(dealt, id => secrets.has(id)), seed, viewer).0 == told
+}
