@@ -1,4 +1,5 @@
 // Parses the lines that players type.
+import ./game { Move }
 import ./refusal { Refusal }
 
 // The name of a player or a room. Others see it, so it can't hold anything that passes for the
@@ -6,16 +7,40 @@ import ./refusal { Refusal }
 pub type Name = Text
   where 1 <= it.size <= 16 and it.bytes.all(byte => byte is 'a'..='z' | '0'..='9')
 
-pub type Command = blank | join(room: Name, name: Name)
+pub type Command = blank | join(room: Name, name: Name) | leave | act(Action)
+
+// What a player can do inside a room.
+pub type Action = start | look | play(Move)
 
 pub fn parse(line: [u8]) -> Command {
   text = line.utf8_lossy().lower_ascii()
-  match text.words().list() {
+  words = text.words().list()
+  match words {
     [] => :blank
     ["join", room, name] => :join(parse_name(room, :join_usage), parse_name(name, :join_usage))
     ["join", ..] => fail Refusal.join_usage
+    ["leave"] => :leave
+    ["start"] => :act(:start)
+    ["look"] => :act(:look)
+    ["insert" | "refold" | "cast", ..] =>
+      :act(:play(parse_move(words) else fail Refusal.move_usage))
     else => fail Refusal.unknown_command
   }
+}
+
+// Players count depths from 1.
+fn parse_move(words: [Str]) -> Move? {
+  match words {
+    ["insert", sheet, depth] => :insert(try parse_letter(sheet), try depth.parse_digits(10) - 1)
+    ["refold", sheet] => :refold(try parse_letter(sheet))
+    ["cast", opening] => :cast(try opening.parse_digits(10))
+    else => none
+  }
+}
+
+fn parse_letter(word: Str) -> Char? {
+  [letter] = word.upper_ascii().char_list() else return none
+  letter
 }
 
 fn parse_name(word: Str, usage: Refusal) -> Name { Name.of(word) else fail usage }
@@ -25,3 +50,9 @@ expect parse("join den") fails :join_usage
 expect parse("join den a\u{1b}[2J") fails :join_usage
 expect parse("join den abcdefghijklmnopq") fails :join_usage
 expect parse([0xff]) fails :unknown_command
+expect parse("insert c 1") == :act(:play(:insert('C', 0)))
+expect parse("Refold B") == :act(:play(:refold('B')))
+expect parse("cast 12") == :act(:play(:cast(12)))
+expect parse("insert cd 1") fails :move_usage
+expect parse("cast -1") fails :move_usage
+expect parse("cast 99999999999999999999") fails :move_usage

@@ -60,11 +60,7 @@ pub fn Lobby.connect(edit self) -> ClientId {
 }
 
 pub fn Lobby.disconnect(edit self, edit tx: Tx, client: ClientId) {
-  if @clients.at_to_edit(client).room.take() is some(room_name) {
-    @deliver(edit tx, @rooms.at_to_edit(room_name).disconnect(client))
-    if @rooms.at(room_name).is_empty() { @rooms.remove(room_name) }
-  }
-
+  @leave(edit tx, client)
   @clients.remove(client)
 }
 
@@ -74,12 +70,27 @@ fn Lobby.join(edit self, edit tx: Tx, client: ClientId, room_name: Name, name: N
   @clients.at_to_edit(client).room = room_name
 }
 
+fn Lobby.leave(edit self, edit tx: Tx, client: ClientId) {
+  room_name = @clients.at_to_edit(client).room.take() else return
+  @deliver(edit tx, @rooms.at_to_edit(room_name).leave(client))
+  if @rooms.at(room_name).is_empty() { @rooms.remove(room_name) }
+}
+
 // ## Commands
 
 pub fn Lobby.run(edit self, edit tx: Tx, client: ClientId, command: Command) {
   match command {
     :blank => {}
     :join(room_name, name) => @join(edit tx, client, room_name, name)
+    :leave => {
+      room_name = @clients.at(client).room else fail Refusal.not_seated
+      @tell(edit tx, client, "You have left {room_name}.\n")
+      @leave(edit tx, client)
+    }
+    :act(action) => {
+      room_name = @clients.at(client).room else fail Refusal.not_seated
+      @deliver(edit tx, @rooms.at_to_edit(room_name).act(client, action))
+    }
   }
 }
 

@@ -23,12 +23,24 @@ fn gather(room: Str, names: [Text]) {
   for name in names { _ = receive(name) }
 }
 
+// Starts a game, and returns the players' names in the order of play.
+fn start_game(room: Str, names: [Text]) -> List<Text> {
+  gather(room, names)
+  order = between(send(names[0], "start\n"), "The order of play is ", ".")
+  for name in names { _ = receive(name) }
+  order.split_text(", ").map(name => "{name}")
+}
+
+fn between(text: Str, start: Str, end: Str) -> Text {
+  (text.cut_text(start).1 else panic("no `{start}` in {text}")).cut_text(end).0
+}
+
 test "players hear who comes to their room and who goes, and nothing of others" with scenarios {
   with_server(() => {
     gather("den", ["ann"])
     gather("attic", ["cy"])
     gather("den", ["bob"])
-    expect receive("ann") == "bob sits down. Here: ann, bob.\n"
+    expect receive("ann") == "bob sits down. Here: ann, bob. Type start when you're all here.\n"
     close("bob")
     expect receive("ann") == "bob has left.\n"
     expect receive("cy") == ""
@@ -50,6 +62,90 @@ test "of six who join at once, four get a seat" with scenarios {
     replies = simulate(only: [], () => tasks.map_index(6, i => send("p{i}", "join den p{i}\n")))
     expect replies.count(reply => reply.contains("sits down")) == 4
     expect replies.count(reply => reply.ends_with("! That room is full.\n")) == 2
+  })
+}
+
+test "a move is told to both players, and the next one is shown the board" with scenarios {
+  with_server(() => {
+    [first, second] = start_game("den", ["ann", "bob"]) else panic("two players")
+    expect send(second, "refold a\n") == "! It isn't your turn.\n"
+    expect send(first, "insert d 1\n") == "! That sheet isn't in your hand.\n"
+
+    news = "{first} slips sheet C in at depth 3.\n"
+    expect send(first, "insert c 3\n") == "{news}Waiting for {second}.\n"
+    board = receive(second)
+    expect board.starts_with("{news}\n-- Turn 2 of 36 --")
+    expect board.contains("1:A 2:B 3:C") and board.contains("Your turn")
+
+    // The second player knows the 24 pages of their six sheets, and none of the eight on A and C.
+    expect board.count("*") == 24 and board.count("?") == 8
+    expect send(first, "look\n").count("?") == 4
+  })
+}
+
+test "a cast is what its pages' scribe saw there, and the other player learns just those"
+    with scenarios {
+  with_server(() => {
+    [first, second] = start_game("den", ["ann", "bob"]) else panic("two players")
+    words = between(send(second, "look\n"), "  2  B {second}", "B {second}").replace("*", "")
+    expect send(first, "refold a\n").starts_with("{first} refolds sheet A inside out.\n")
+    _ = receive(second)
+    spell = between(send(second, "cast 2\n"), "opens the book at 2: ", "\n")
+    expect spell.words().list() == words.words().list()
+    expect receive(first).count("?") == 2
+  })
+}
+
+test "a game needs two players, keeps latecomers out, and can be played again" with scenarios {
+  with_server(() => {
+    gather("attic", ["cy"])
+    expect send("cy", "start\n") == "! A game needs at least two players.\n"
+    expect send("cy", "cast 1\n") == "! No game is being played.\n"
+    expect send("cy", "leave\n") == "You have left attic.\n"
+    expect send("cy", "look\n").starts_with("! You aren't in a room.")
+
+    order = start_game("den", ["ann", "bob"])
+    expect send("cy", "join den cy\n") == "! A game is already under way in that room.\n"
+    expect send("ann", "start\n") == "! A game is already under way in that room.\n"
+    for turn in 0..36 { _ = send(order[turn % 2], "refold a\n") }
+    expect receive(order[0]).ends_with(" share the win!\nType start to play again.\n")
+    expect send("cy", "join den cy\nstart\n").contains("-- Turn 1 of 36 --")
+  })
+}
+
+test "the game goes on without a player who leaves, and ends when all have" with scenarios {
+  with_server(() => {
+    [first, second, third] = start_game("den", ["ann", "bob", "cy"]) else panic("three players")
+    _ = send(second, "leave\n")
+    _ = send(first, "leave\n")
+    skips = "{first}'s turn is skipped.\n{second}'s turn is skipped.\n"
+    expect receive(third).starts_with("{second} has left.\n{first} has left.\n{skips}\n-- Turn 3 ")
+    expect send(third, "refold a\n").contains("{skips}\n-- Turn 6 ")
+    expect receive(first) == ""
+
+    _ = send(third, "leave\n")
+    expect send("di", "join den di\n").contains("Here: di.")
+  })
+}
+
+test "when everyone starts and moves at once, there's one game and no turn is taken twice"
+    with scenarios {
+  with_server(() => {
+    names: List<Text> = ["ann", "bob", "cy"]
+    gather("den", names)
+    replies =
+      simulate(only: [], () => tasks.map(names, name => send(name, "start\nrefold a\nrefold a\n")))
+    for i, name in names {
+      told = replies[i] + send(name, "look\n")
+      moves = told.count("refolds sheet A")
+      expect told.count("The candle is lit") == 1
+      expect told.count("{name} refolds") + told.count("! It isn't your turn.") == 2
+      expect moves >= 1 and told.contains("-- Turn {moves + 1} of 36 --")
+
+      order = between(told, "The order of play is ", ".").split_text(", ").list()
+      movers = told.lines().filter(line => line.contains("refolds")).map(line => line.cut(' ').0)
+      expect movers == List.filled_by(moves, turn => order[turn % 3])
+    }
   })
 }
 

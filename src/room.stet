@@ -1,34 +1,134 @@
-// One room and the players in it. A method returns what each of them is to be told.
-import ./command { Name }
-import ./page { max_players }
+// One room, the players in it and their game. A method returns what each of them is to be told.
+import random
+import ./command { Action, Name }
+import ./game { Game, Move }
+import ./magic { Fortunes, PlayerCount }
+import ./page { Seat, max_players }
 import ./refusal { Refusal }
+import ./screen
 
 pub type ClientId = distinct Int
 pub data Message { to: ClientId, text: Text }
 
-data Player { name: Name, client: ClientId }
+// A player who has gone keeps their seat until the game ends, since their sheets are still in it.
+type Presence = here(ClientId) | gone
+data Player { name: Name, presence: Presence }
 
-pub type Room { players: List<Player> }
+// A player's position in the list is their seat in the game.
+pub type Room { players: List<Player>, game: Game? }
 
-pub fn Room.new() -> Room { Room { players: [] } }
+pub fn Room.new() -> Room { Room { players: [], game: none } }
 
-pub fn Room.is_empty(self) -> Bool { @players.is_empty() }
+pub fn Room.is_empty(self) -> Bool { @players.all(player => player.presence is :gone) }
 
-fn Room.names(self) -> Text { @players.map(player => player.name).join(", ") }
+fn Room.names(self) -> List<Name> { @players.map(player => player.name) }
 
-fn Room.to_everyone(self, text: Str) -> List<Message> {
-  @players.map(player => Message { to: player.client, text })
+fn Room.seat_of(self, client: ClientId) -> Seat {
+  @players.find_where(player => player.presence == :here(client)) else panic("the client is seated")
 }
+
+// ## Messages
+
+fn Room.to_each(self, text_for: fn(Seat) -> Text) -> List<Message> {
+  var messages = List<Message>()
+  for seat, player in @players {
+    if player.presence is :here(client) {
+      messages.push(Message { to: client, text: text_for(seat) })
+    }
+  }
+
+  messages
+}
+
+fn Room.to_everyone(self, text: Str) -> List<Message> { @to_each(_ => text) }
+
+fn Room.prompt(self, game: Game, viewer: Seat) -> Text {
+  if viewer == game.current_seat() {
+    return "Your turn: insert SHEET DEPTH, refold SHEET or cast OPENING.\n"
+  }
+
+  "Waiting for {@players[game.current_seat()].name}.\n"
+}
+
+fn Room.roll_call(self) -> Text {
+  hint = if @players.size >= 2 {
+    "Type start when you're all here."
+  } else {
+    "A game needs 2 to {max_players}."
+  }
+
+  "Here: {@names().join(", ")}. {hint}\n"
+}
+
+fn Room.view(self, viewer: Seat) -> Text {
+  game = @game else return @roll_call()
+  screen.board(game, @names(), viewer) + @prompt(game, viewer)
+}
+
+// ## Coming and going
 
 pub fn Room.join(edit self, client: ClientId, name: Name) -> List<Message> {
+  if @game is not none { fail Refusal.game_under_way }
   if @players.any(player => player.name == name) { fail Refusal.name_taken }
   if @players.size >= max_players { fail Refusal.room_full }
-  @players.push(Player { name, client })
-  @to_everyone("{name} sits down. Here: {@names()}.\n")
+  @players.push(Player { name, presence: :here(client) })
+  @to_everyone("{name} sits down. {@roll_call()}")
 }
 
-pub fn Room.disconnect(edit self, client: ClientId) -> List<Message> {
-  seat = @players.find_where(player => player.client == client) else panic("the client is seated")
-  player = @players.remove(seat)
-  @to_everyone("{player.name} has left.\n")
+pub fn Room.leave(edit self, client: ClientId) -> List<Message> {
+  seat = @seat_of(client)
+  @players[seat].presence = :gone
+  farewell = @to_everyone("{@players[seat].name} has left.\n")
+  if @game is none { @players.remove(seat) }
+  if @game?.current_seat() == seat { farewell + @begin_turn() } else { farewell }
+}
+
+// ## Playing
+
+pub fn Room.act(edit self, client: ClientId, action: Action) -> List<Message> {
+  seat = @seat_of(client)
+  match action {
+    :start => @start()
+    :look => [Message { to: client, text: @view(seat) }]
+    :play(move) => @play(seat, move) + @begin_turn()
+  }
+}
+
+fn Room.start(edit self) -> List<Message> {
+  if @game is not none { fail Refusal.game_under_way }
+  count = PlayerCount.of(@players.size) else fail Refusal.too_few_players
+  var rng = random.new(Random.bytes(8).be64(0) else panic("there are eight bytes"))
+  rng.shuffle(edit @players)
+  @game = Game(count, rng.next())
+  @to_each(seat => "The candle is lit. The order of play is {@names().join(", ")}.\n{@view(seat)}")
+}
+
+fn Room.play(edit self, seat: Seat, move: Move) -> List<Message> {
+  edit game = @game else fail Refusal.no_game
+  event = game.play(seat, move)
+  @to_everyone(screen.narration(event, @names(), seat))
+}
+
+// Passes for those who have gone, and then shows the next player the board, or ends the game.
+fn Room.begin_turn(edit self) -> List<Message> {
+  var messages = List<Message>()
+  loop {
+    game = @game else panic("a game is being played")
+    if game.is_over() { return messages + @finish(game.fortunes) }
+
+    mover = game.current_seat()
+    if @players[mover].presence is not :gone {
+      return messages
+        + @to_each(seat => if seat == mover { @view(seat) } else { @prompt(game, seat) })
+    }
+
+    messages += @play(mover, :pass) catch _ { panic("a player may pass on their turn") }
+  }
+}
+
+fn Room.finish(edit self, fortunes: Fortunes) -> List<Message> {
+  ending = screen.ending(fortunes, @names())
+  @game = none
+  @players.retain(player => player.presence is :here(_))
+  @to_everyone("{ending}Type start to play again.\n")
 }
