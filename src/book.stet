@@ -98,9 +98,6 @@ pub fn Book.is_spent(self, number: Int) -> Bool {
   @spent.has((opening.left.id, opening.right.id))
 }
 
-// The sheet whose page is on the right of an opening.
-pub fn Book.depth_of_effect(self, number: Int) -> Int { @right_place(number).depth }
-
 // Whether `after` is `before`, with each page opened if it's flagged and untouched if it isn't.
 spec fn opens_only(before: Face, after: Face, opens_left: Bool, opens_right: Bool) -> Bool {
   after.left == (if opens_left { before.left.opened() } else { before.left })

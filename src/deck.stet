@@ -11,11 +11,12 @@ pub table copies_of_target(target: Target) -> Int {
   :next or :rivals or :leader or :laggard => 3
 }
 
+// With more plunder than this, it outweighs all else, and the game goes to whoever moves last.
 pub table copies_of_effect(effect: Effect) -> Int {
-  :gift                      => 8
-  :filch                     => 4
-  :bounty or :plunder        => 3
-  :ward or :fumble or :curse => 2
+  :gift                                  => 9
+  :filch or :fumble or :bounty or :curse => 3
+  :ward                                  => 2
+  :plunder                               => 1
 }
 
 expect Target.all.sum(copies_of_target) == 2 * letters.size

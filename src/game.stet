@@ -103,12 +103,13 @@ fn Game.cast(edit self, caster: Seat, opening: Int) -> Casting {
   if @book.is_spent(opening) { fail Refusal.spent }
   spell = @book.open(opening)
   hits = @fortunes.resolve(spell, caster)
-  fright = if spell.effect.is_strong { @frighten(@book.depth_of_effect(opening)) } else { none }
+  fright = if spell.effect.is_strong { @frighten() } else { none }
   Casting { opening, spell, hits, fright }
 }
 
-// The sheet bolts to any depth but its own.
-fn Game.frighten(edit self, from: Int) -> Fright {
+// A random sheet bolts to any depth but its own.
+fn Game.frighten(edit self) -> Fright {
+  from = @rng.below(@book.sheets.size)
   roll = @rng.below(@book.sheets.size - 1)
   to = if roll < from { roll } else { roll + 1 }
   @book.move(from, to)

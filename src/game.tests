@@ -46,7 +46,7 @@ test "each kind of bad move is refused" {
   expect game.play(1, :cast(2)) fails :spent
 }
 
-test "a strong spell sends the sheet with its effect to any other depth" {
+test "a strong spell sends any one sheet to any other depth" {
   effect = each(Effect.bounty, :curse, :plunder)
   var nests = Set<Text>()
   for seed in 0..40 {
@@ -56,7 +56,7 @@ test "a strong spell sends the sheet with its effect to any other depth" {
     nests.add(game.nest())
   }
 
-  expect nests == Set.of<Text>(["BAC", "ACB"])
+  expect nests == Set.of<Text>(["BAC", "BCA", "ACB", "CAB"])
 }
 
 test "the game ends after its last turn" {

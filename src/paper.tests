@@ -96,8 +96,8 @@ test "a whole game matches real paper" (players: PlayerCount, seed: u32) {
       paper.opened.extend([left, right])
       paper.spent.add((left, right))
       if casting.fright is some(fright) {
-        expect fright.letter == right.sheet
-        paper.move(right.sheet, fright.to)
+        expect fright.letter == paper.pages[2 * fright.from].sheet
+        paper.move(fright.letter, fright.to)
       }
     }
 
