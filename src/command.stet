@@ -7,10 +7,10 @@ import ./refusal { Refusal }
 pub type Name = Text
   where 1 <= it.size <= 16 and it.bytes.all(byte => byte is 'a'..='z' | '0'..='9')
 
-pub type Command = blank | join(room: Name, name: Name) | leave | act(Action)
+pub type Command = blank | help | rules | quit | join(room: Name, name: Name) | leave | act(Action)
 
 // What a player can do inside a room.
-pub type Action = start | look | play(Move)
+pub type Action = start | look | play(Move) | preview(Move)
 
 pub fn parse(line: [u8]) -> Command {
   text = line.utf8_lossy().lower_ascii()
@@ -19,11 +19,15 @@ pub fn parse(line: [u8]) -> Command {
     [] => :blank
     ["join", room, name] => :join(parse_name(room, :join_usage), parse_name(name, :join_usage))
     ["join", ..] => fail Refusal.join_usage
+    ["help"] => :help
+    ["rules"] => :rules
+    ["quit"] => :quit
     ["leave"] => :leave
     ["start"] => :act(:start)
     ["look"] => :act(:look)
     ["insert" | "refold" | "cast", ..] =>
       :act(:play(parse_move(words) else fail Refusal.move_usage))
+    ["try", ..] => :act(:preview(parse_move(words[1..]) else fail Refusal.preview_usage))
     else => fail Refusal.unknown_command
   }
 }

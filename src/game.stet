@@ -84,6 +84,21 @@ pub fn Game.play(edit self, seat: Seat, move: Move) -> Event fails Refusal {
   event
 }
 
+// The book as a move would leave it, which a player may work out at any time. A cast can't be
+// tried, since that would show its pages.
+pub fn Game.preview(self, seat: Seat, move: Move) -> Book {
+  claim if move is :cast(_) { fails }
+
+  var trial = copy self
+  match move {
+    :insert(letter, depth) => _ = trial.insert(seat, letter, depth)
+    :refold(letter) => _ = trial.refold(letter)
+    :cast(_) | :pass => fail Refusal.preview_usage
+  }
+
+  trial.book
+}
+
 fn Game.insert(edit self, seat: Seat, letter: Char, depth: Int) -> Event {
   index = @loose.find_where(sheet => sheet.letter == letter and sheet.scribe == seat)
     else fail Refusal.not_in_hand

@@ -3,6 +3,7 @@
 import shared_state { SharedState, Table, Tx, Visitor }
 import tasks
 import ./command { Command, Name }
+import ./guide
 import ./refusal { Refusal }
 import ./room { ClientId, Message, Room }
 
@@ -38,6 +39,11 @@ fn Lobby.tell(edit self, edit tx: Tx, client: ClientId, text: Str) {
   outbox.is_last = outbox.text.size + text.size > max_outbox_size
   outbox.text.add(if outbox.is_last { "You fell too far behind.\n" } else { text })
   tx.wake_all(output_signal(client))
+}
+
+fn Lobby.hang_up(edit self, edit tx: Tx, client: ClientId, last_words: Str) {
+  @tell(edit tx, client, last_words)
+  @clients.at_to_edit(client).outbox.is_last = true
 }
 
 fn Lobby.deliver(edit self, edit tx: Tx, messages: [Message]) {
@@ -81,6 +87,12 @@ fn Lobby.leave(edit self, edit tx: Tx, client: ClientId) {
 pub fn Lobby.run(edit self, edit tx: Tx, client: ClientId, command: Command) {
   match command {
     :blank => {}
+    :help => @tell(edit tx, client, guide.help)
+    :rules => @tell(edit tx, client, guide.rules())
+    :quit => {
+      @leave(edit tx, client)
+      @hang_up(edit tx, client, "The book sighs with relief.\n")
+    }
     :join(room_name, name) => @join(edit tx, client, room_name, name)
     :leave => {
       room_name = @clients.at(client).room else fail Refusal.not_seated

@@ -51,7 +51,7 @@ test "a mistake is explained, and the connection stays open" with scenarios {
   with_server(() => {
     gather("den", ["ann"])
     expect receive("bob").starts_with("The Nervous Spellbook")
-    expect send("bob", "abracadabra\r\n") == "! That isn't a command.\n"
+    expect send("bob", "abracadabra\r\n") == "! That isn't a command. Type help for a list.\n"
     expect send("bob", "join den ANN\n") == "! Someone in that room has that name.\n"
     expect send("ann", "join attic ann\n").starts_with("! You're already in a room.")
   })
@@ -93,6 +93,32 @@ test "a cast is what its pages' scribe saw there, and the other player learns ju
     spell = between(send(second, "cast 2\n"), "opens the book at 2: ", "\n")
     expect spell.words().list() == words.words().list()
     expect receive(first).count("?") == 2
+  })
+}
+
+test "trying a move shows its result to that player alone, and changes nothing" with scenarios {
+  with_server(() => {
+    [first, second] = start_game("den", ["ann", "bob"]) else panic("two players")
+    before = send(second, "look\n")
+    expect send(second, "try insert d 1\n").contains("center: 1:D 2:A 3:B\n")
+    expect send(second, "try insert c 1\n") == "! That sheet isn't in your hand.\n"
+    expect send(second, "try cast 1\n").starts_with("! You can try an insert or a refold")
+    expect send(second, "look\n") == before
+    expect receive(first) == ""
+
+    preview = send(first, "try refold a\n").trim_prefix("If you did that:\n")
+    expect send(first, "refold a\nlook\n").contains(preview)
+  })
+}
+
+test "the server explains itself, and quit hangs up" with scenarios {
+  with_server(() => {
+    gather("den", ["ann", "bob"])
+    expect send("ann", "help\n").contains("refold SHEET")
+    expect send("ann", "rules\n").contains("PLUNDER  x1  the caster takes the target's dearest")
+    reply = write_bytes("ann", "quit\nhelp\n", 1s)
+    expect reply.bytes() == "The book sighs with relief.\n" and reply.is_closed()
+    expect receive("bob") == "ann has left.\n"
   })
 }
 

@@ -1,12 +1,13 @@
 // Every reason for turning a command down, with what the player is told.
 
 pub table Refusal | message: Str {
-  unknown_command | "That isn't a command."
+  unknown_command | "That isn't a command. Type help for a list."
   join_usage      | "Type join ROOM NAME, where each is 1 to 16 letters or digits."
   already_seated  | "You're already in a room. Type leave first."
   name_taken      | "Someone in that room has that name."
   room_full       | "That room is full."
   move_usage      | "A move looks like insert C 2, refold A or cast 3."
+  preview_usage   | "You can try an insert or a refold, as in try refold A."
   not_seated      | "You aren't in a room. Type join ROOM NAME."
   game_under_way  | "A game is already under way in that room."
   too_few_players | "A game needs at least two players."

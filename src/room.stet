@@ -91,7 +91,13 @@ pub fn Room.act(edit self, client: ClientId, action: Action) -> List<Message> {
     :start => @start()
     :look => [Message { to: client, text: @view(seat) }]
     :play(move) => @play(seat, move) + @begin_turn()
+    :preview(move) => [Message { to: client, text: @preview(seat, move) }]
   }
+}
+
+fn Room.preview(self, seat: Seat, move: Move) -> Text {
+  game = @game else fail Refusal.no_game
+  "If you did that:\n" + screen.pages(game.preview(seat, move), @names(), seat)
 }
 
 fn Room.start(edit self) -> List<Message> {

@@ -10,11 +10,11 @@ import ./treasury { Treasure }
 
 const hoard_preview = 3
 
-fn columns(rows: [List<Text>], alignments: [unicode.Align] = []) -> Text {
+pub fn columns(rows: [List<Text>], alignments: [unicode.Align] = []) -> Text {
   unicode.format_table(rows, alignments).lines().map(line => "  {line}\n").join("")
 }
 
-fn effect_word(effect: Effect) -> Text {
+pub fn effect_word(effect: Effect) -> Text {
   if effect.is_strong { effect.name.upper_ascii() } else { effect.name }
 }
 

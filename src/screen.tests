@@ -60,6 +60,15 @@ fn transcript(take game: Game, seed: u32, viewer: Seat) -> (Text, Game) {
   var rng = random.new(seed), text = ""
   while not game.is_over() {
     text.add(board(game, names, viewer))
+    preview = (pages(
+      game.preview(viewer, random_move(game, edit rng)),
+      names,
+      viewer,
+    )) catch refusal {
+      "{refusal.message}"
+    }
+
+    text.add(preview)
     mover = game.current_seat()
     event = game.play(mover, random_move(game, edit rng)) catch refusal {
       text.add(refusal.message)

@@ -4,6 +4,7 @@ import shared_state
 import tasks
 import server/listener
 import ./command
+import ./guide
 import ./lobby { Shared }
 import ./room { ClientId }
 
@@ -27,7 +28,7 @@ fn disconnect(client: ClientId) {
 
 pub fn handle_connection(edit connection: listener.Connection) {
   session = Session { client: shared_state.change(Shared, (state, _) => state.connect()) }
-  connection.send("The Nervous Spellbook rustles. Type join ROOM NAME to play.\n")
+  connection.send(guide.welcome)
   loop {
     outbox = shared_state.change(Shared, (state, _) => state.take_output(session.client))
     connection.send(outbox.text)
