@@ -7,7 +7,15 @@ import ./refusal { Refusal }
 pub type Name = Text
   where 1 <= it.size <= 16 and it.bytes.all(byte => byte is 'a'..='z' | '0'..='9')
 
-pub type Command = blank | help | rules | quit | join(room: Name, name: Name) | leave | act(Action)
+pub type Command =
+  | blank
+  | help
+  | rules
+  | quit
+  | join(room: Name, name: Name)
+  | rejoin(room: Name, key: Text)
+  | leave
+  | act(Action)
 
 // What a player can do inside a room.
 pub type Action = start | look | play(Move) | preview(Move)
@@ -19,6 +27,8 @@ pub fn parse(line: [u8]) -> Command {
     [] => :blank
     ["join", room, name] => :join(parse_name(room, :join_usage), parse_name(name, :join_usage))
     ["join", ..] => fail Refusal.join_usage
+    ["rejoin", room, key] => :rejoin(parse_name(room, :rejoin_usage), key)
+    ["rejoin", ..] => fail Refusal.rejoin_usage
     ["help"] => :help
     ["rules"] => :rules
     ["quit"] => :quit

@@ -1,6 +1,6 @@
 // The state that all connections share: the rooms, and what each client has yet to be sent. A
 // command runs on a draft, so if it's refused or panics, the state stays as it was.
-import shared_state { SharedState, Table, Tx, Visitor }
+import shared_state { KeyQueue, SharedState, Table, Tx, Visitor }
 import tasks
 import ./command { Command, Name }
 import ./guide
@@ -8,6 +8,11 @@ import ./refusal { Refusal }
 import ./room { ClientId, Message, Room }
 
 pub const max_outbox_size = 64 << 10  // A client that falls further behind is disconnected.
+
+// A game is kept for a while after everyone has been cut off, as when they share a network.
+const deserted_room_lifetime = 10m
+const max_deserted_rooms = 1000
+
 const output_added = tasks.Notify.new()
 
 // If `is_last` is set, the connection ends once the text is sent.
@@ -19,12 +24,16 @@ pub shared port Shared = SharedState<Lobby>
 pub type Lobby {
   clients: Table<ClientId, Client> = Table(),
   rooms: Table<Name, Room> = Table(),
+  deserted: KeyQueue<Name> = KeyQueue(),  // the rooms with nobody connected, oldest first
+  deserted_at: Table<Name, MonotonicTime> = Table(),
   next_client: Int = 0,
 }
 
 fn Lobby.visit_tables(edit self, edit visitor: Visitor) {
   @clients.visit(edit visitor)
   @rooms.visit(edit visitor)
+  @deserted.visit(edit visitor)
+  @deserted_at.visit(edit visitor)
 }
 
 pub fn new() -> SharedState<Lobby> { shared_state.new(Lobby {}, Lobby.visit_tables) }
@@ -66,25 +75,68 @@ pub fn Lobby.connect(edit self) -> ClientId {
 }
 
 pub fn Lobby.disconnect(edit self, edit tx: Tx, client: ClientId) {
-  @leave(edit tx, client)
+  @depart(edit tx, client, room => room.disconnect(client))
   @clients.remove(client)
+}
+
+fn Lobby.leave(edit self, edit tx: Tx, client: ClientId) {
+  @depart(edit tx, client, room => room.leave(client))
+}
+
+// Takes the client out of their room, if they're in one.
+fn Lobby.depart(edit self, edit tx: Tx, client: ClientId, go: fn(edit Room) -> List<Message>) {
+  room_name = @clients.at_to_edit(client).room.take() else return
+  @deliver(edit tx, go(edit @rooms.at_to_edit(room_name)))
+  if @rooms.at(room_name).is_empty() {
+    @rooms.remove(room_name)
+  } else if not @rooms.at(room_name).has_anyone_here() {
+    @deserted.push_back(room_name)
+    @deserted_at.put(room_name, Clock.monotonic())
+    @clear_deserted_rooms()
+  }
+}
+
+fn Lobby.clear_deserted_rooms(edit self) {
+  while @deserted.first() is some(oldest) {
+    has_expired = Clock.monotonic() - @deserted_at.at(oldest) >= deserted_room_lifetime
+    if not has_expired and @deserted.size() <= max_deserted_rooms { return }
+    @unmark_deserted(oldest)
+    @rooms.remove(oldest)
+  }
+}
+
+fn Lobby.unmark_deserted(edit self, room_name: Name) {
+  @deserted.remove(room_name)
+  @deserted_at.remove(room_name)
 }
 
 fn Lobby.join(edit self, edit tx: Tx, client: ClientId, room_name: Name, name: Name) {
   if @clients.at(client).room is not none { fail Refusal.already_seated }
-  @deliver(edit tx, @rooms.get_or_insert(room_name, Room()).join(client, name))
+  @clear_deserted_rooms()
+  @deliver(edit tx, @rooms.get_or_insert(room_name, Room(room_name)).join(client, name))
   @clients.at_to_edit(client).room = room_name
 }
 
-fn Lobby.leave(edit self, edit tx: Tx, client: ClientId) {
-  room_name = @clients.at_to_edit(client).room.take() else return
-  @deliver(edit tx, @rooms.at_to_edit(room_name).leave(client))
-  if @rooms.at(room_name).is_empty() { @rooms.remove(room_name) }
+fn Lobby.rejoin(edit self, edit tx: Tx, client: ClientId, room_name: Name, key: Str) {
+  if @clients.at(client).room is not none { fail Refusal.already_seated }
+  @clear_deserted_rooms()
+  edit room = @rooms.get_to_edit(room_name) else fail Refusal.wrong_key
+  (messages, replaced) = room.rejoin(client, key)
+  if replaced is some(previous) {
+    @clients.at_to_edit(previous).room = none
+    @hang_up(edit tx, previous, "You have rejoined on another connection.\n")
+  }
+
+  @unmark_deserted(room_name)
+  @clients.at_to_edit(client).room = room_name
+  @deliver(edit tx, messages)
 }
 
 // ## Commands
 
 pub fn Lobby.run(edit self, edit tx: Tx, client: ClientId, command: Command) {
+  // A line may have been on its way in when the server decided to hang up.
+  if @clients.at(client).outbox.is_last { return }
   match command {
     :blank => {}
     :help => @tell(edit tx, client, guide.help)
@@ -94,6 +146,7 @@ pub fn Lobby.run(edit self, edit tx: Tx, client: ClientId, command: Command) {
       @hang_up(edit tx, client, "The book sighs with relief.\n")
     }
     :join(room_name, name) => @join(edit tx, client, room_name, name)
+    :rejoin(room_name, key) => @rejoin(edit tx, client, room_name, key)
     :leave => {
       room_name = @clients.at(client).room else fail Refusal.not_seated
       @tell(edit tx, client, "You have left {room_name}.\n")
@@ -107,5 +160,6 @@ pub fn Lobby.run(edit self, edit tx: Tx, client: ClientId, command: Command) {
 }
 
 pub fn Lobby.refuse(edit self, edit tx: Tx, client: ClientId, refusal: Refusal) {
-  @tell(edit tx, client, "! {refusal.message}\n")
+  text = "! {refusal.message}\n"
+  if refusal is :wrong_key { @hang_up(edit tx, client, text) } else { @tell(edit tx, client, text) }
 }

@@ -175,6 +175,61 @@ test "when everyone starts and moves at once, there's one game and no turn is ta
   })
 }
 
+// Starts a game in the den between ann and bob, and returns the line that gets ann her seat back.
+fn start_game_with_key() -> Text {
+  line = between(send("ann", "join den ann\n"), "connect again and type: ", "\n")
+  expect send("bob", "join den bob\nstart\n").contains("The candle is lit")
+  _ = receive("ann")
+  "{line}\n"
+}
+
+test "a player who is cut off gets their seat back, and only with their key" with scenarios {
+  with_server(() => {
+    rejoin = start_game_with_key()
+    board = send("ann", "look\n")
+    close("ann")
+    expect receive("bob") == "ann has lost their connection, and may come back.\n"
+    expect send("bob", rejoin).starts_with("! You're already in a room.")
+    expect send("eve", "join den ann\n").ends_with("! A game is already under way in that room.\n")
+    reply = write_bytes("eve", "rejoin den {"0".repeat(32)}\nlook\n", 1s)
+    expect reply.bytes().starts_with("! That key doesn't fit") and reply.is_closed()
+
+    expect send("ann", rejoin).ends_with("ann is back.\n{board}")
+    expect receive("bob") == "ann is back.\n"
+
+    _ = send("ann", "leave\n")
+    expect send("ann", rejoin).starts_with("! That key doesn't fit")
+  })
+}
+
+test "of several connections that use one key at once, one keeps the seat" with scenarios {
+  with_server(() => {
+    rejoin = start_game_with_key()
+    replies = simulate(only: [], () => tasks.map_index(3, i => write_bytes("ann{i}", rejoin, 1s)))
+    kept = List.filled_by(3, i => i).filter(i => not replies[i].is_closed())
+    expect kept.size == 1 and send("ann{kept[0]}", "look\n").contains("Your hand")
+    expect receive("ann") == "You have rejoined on another connection.\n"
+    expect receive("bob") == "ann is back.\n".repeat(3)
+  })
+}
+
+test "a game is kept for ten minutes after everyone is cut off" with scenarios {
+  with_server(() => {
+    rejoin = start_game_with_key()
+    close("ann")
+    close("bob")
+    wait(9m)
+    expect send("ann", rejoin).contains("Your hand")
+    wait(2m)
+    expect send("cy", "join den cy\n").ends_with("! A game is already under way in that room.\n")
+
+    close("ann")
+    wait(11m)
+    expect send("ann", rejoin).contains("! That key doesn't fit")
+    expect send("cy", "join den cy\n").contains("Here: cy.")
+  })
+}
+
 test "a client is disconnected for a huge line or a long silence" with scenarios {
   with_server(() => {
     gather("den", ["ann", "bob"])

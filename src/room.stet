@@ -1,5 +1,7 @@
 // One room, the players in it and their game. A method returns what each of them is to be told.
+import codec
 import random
+import sha256
 import ./command { Action, Name }
 import ./game { Game, Move }
 import ./magic { Fortunes, PlayerCount }
@@ -10,16 +12,19 @@ import ./screen
 pub type ClientId = distinct Int
 pub data Message { to: ClientId, text: Text }
 
-// A player who has gone keeps their seat until the game ends, since their sheets are still in it.
-type Presence = here(ClientId) | gone
-data Player { name: Name, presence: Presence }
+// A player who is away lost their connection, and can come back with their key. One who has gone
+// can't, but keeps their seat until the game ends, since their sheets are still in it.
+type Presence = here(ClientId) | away | gone
+data Player { name: Name, key: Text, presence: Presence }
 
 // A player's position in the list is their seat in the game.
-pub type Room { players: List<Player>, game: Game? }
+pub type Room { name: Name, players: List<Player>, game: Game? }
 
-pub fn Room.new() -> Room { Room { players: [], game: none } }
+pub fn Room.new(name: Name) -> Room { Room { name, players: [], game: none } }
 
 pub fn Room.is_empty(self) -> Bool { @players.all(player => player.presence is :gone) }
+
+pub fn Room.has_anyone_here(self) -> Bool { @players.any(player => player.presence is :here(_)) }
 
 fn Room.names(self) -> List<Name> { @players.map(player => player.name) }
 
@@ -71,8 +76,10 @@ pub fn Room.join(edit self, client: ClientId, name: Name) -> List<Message> {
   if @game is not none { fail Refusal.game_under_way }
   if @players.any(player => player.name == name) { fail Refusal.name_taken }
   if @players.size >= max_players { fail Refusal.room_full }
-  @players.push(Player { name, presence: :here(client) })
-  @to_everyone("{name} sits down. {@roll_call()}")
+  key = codec.hex(Random.bytes(16))
+  @players.push(Player { name, key, presence: :here(client) })
+  advice = "If you're cut off during a game, connect again and type: rejoin {@name} {key}\n"
+  [Message { to: client, text: advice }] + @to_everyone("{name} sits down. {@roll_call()}")
 }
 
 pub fn Room.leave(edit self, client: ClientId) -> List<Message> {
@@ -81,6 +88,30 @@ pub fn Room.leave(edit self, client: ClientId) -> List<Message> {
   farewell = @to_everyone("{@players[seat].name} has left.\n")
   if @game is none { @players.remove(seat) }
   if @game?.current_seat() == seat { farewell + @begin_turn() } else { farewell }
+}
+
+pub fn Room.disconnect(edit self, client: ClientId) -> List<Message> {
+  if @game is none { return @leave(client) }
+  edit player = @players[@seat_of(client)]
+  player.presence = :away
+  news = "{player.name} has lost their connection, and may come back.\n"
+  @to_everyone(news)
+}
+
+// The server may not have noticed yet that the player's old connection is dead. So this also
+// returns the client that it took the seat from, if there was one.
+pub fn Room.rejoin(edit self, client: ClientId, key: Str) -> (List<Message>, ClientId?) {
+  seat = @players.find_where(player => sha256.constant_time_eq(player.key, key))
+    else fail Refusal.wrong_key
+  replaced: ClientId? = match @players[seat].presence {
+    :here(previous) => previous
+    :away => none
+    :gone => fail Refusal.wrong_key
+  }
+
+  @players[seat].presence = :here(client)
+  news = @to_everyone("{@players[seat].name} is back.\n")
+  (news + [Message { to: client, text: @view(seat) }], replaced)
 }
 
 // ## Playing
