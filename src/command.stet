@@ -18,7 +18,7 @@ pub type Command =
   | act(Action)
 
 // What a player can do inside a room.
-pub type Action = start | look | play(Move) | preview(Move)
+pub type Action = start | look | skip | play(Move) | preview(Move)
 
 pub fn parse(line: [u8]) -> Command {
   text = line.utf8_lossy().lower_ascii()
@@ -34,6 +34,7 @@ pub fn parse(line: [u8]) -> Command {
     ["quit"] => :quit
     ["leave"] => :leave
     ["start"] => :act(:start)
+    ["skip"] => :act(:skip)
     ["look"] => :act(:look)
     ["insert" | "refold" | "cast", ..] =>
       :act(:play(parse_move(words) else fail Refusal.move_usage))

@@ -16,6 +16,7 @@ pub const help = """
   refold SHEET        turn any sheet in the book inside out
   cast OPENING        open the book there, and cast what its two pages say
   try MOVE            see the book as an insert or a refold would leave it, for free
+  skip                skip the turn of a player who has kept you for three minutes
   rejoin ROOM KEY     get your seat back after your connection drops
   leave               give up your seat
   rules, help, quit

@@ -230,6 +230,32 @@ test "a game is kept for ten minutes after everyone is cut off" with scenarios {
   })
 }
 
+test "a slow player can be skipped after three minutes, and once only if two ask at once"
+    with scenarios {
+  with_server(() => {
+    [first, second, third] = start_game("den", ["ann", "bob", "cy"]) else panic("three players")
+    wait(2m)
+    _ = send(first, "refold a\n")
+    wait(170s)
+    expect send(third, "skip\n").contains("! Give them time.")
+    wait(10s)
+    expect send(second, "skip\n").ends_with("! It's your own turn.\n")
+
+    _ = simulate(only: [], () => tasks.map([first, third], name => send(name, "skip\n")))
+    expect receive(second) == "{second}'s turn is skipped.\nWaiting for {third}.\n"
+  })
+}
+
+test "a player who has been away for three minutes can be skipped in every round" with scenarios {
+  with_server(() => {
+    [first, second] = start_game("den", ["ann", "bob"]) else panic("two players")
+    close(second)
+    expect send(first, "refold a\nskip\n").contains("! Give them time.")
+    wait(3m)
+    expect send(first, "skip\nrefold a\nskip\n").contains("-- Turn 5 of 36 --")
+  })
+}
+
 test "a client is disconnected for a huge line or a long silence" with scenarios {
   with_server(() => {
     gather("den", ["ann", "bob"])

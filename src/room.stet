@@ -9,18 +9,22 @@ import ./page { Seat, max_players }
 import ./refusal { Refusal }
 import ./screen
 
+const patience = 3m  // how long a player can hold up the game before the others may skip them
+
 pub type ClientId = distinct Int
 pub data Message { to: ClientId, text: Text }
 
 // A player who is away lost their connection, and can come back with their key. One who has gone
 // can't, but keeps their seat until the game ends, since their sheets are still in it.
-type Presence = here(ClientId) | away | gone
+type Presence = here(ClientId) | away(since: MonotonicTime) | gone
 data Player { name: Name, key: Text, presence: Presence }
 
 // A player's position in the list is their seat in the game.
-pub type Room { name: Name, players: List<Player>, game: Game? }
+pub type Room { name: Name, players: List<Player>, game: Game?, turn_began: MonotonicTime }
 
-pub fn Room.new(name: Name) -> Room { Room { name, players: [], game: none } }
+pub fn Room.new(name: Name) -> Room {
+  Room { name, players: [], game: none, turn_began: Clock.monotonic() }
+}
 
 pub fn Room.is_empty(self) -> Bool { @players.all(player => player.presence is :gone) }
 
@@ -93,7 +97,7 @@ pub fn Room.leave(edit self, client: ClientId) -> List<Message> {
 pub fn Room.disconnect(edit self, client: ClientId) -> List<Message> {
   if @game is none { return @leave(client) }
   edit player = @players[@seat_of(client)]
-  player.presence = :away
+  player.presence = :away(Clock.monotonic())
   news = "{player.name} has lost their connection, and may come back.\n"
   @to_everyone(news)
 }
@@ -105,7 +109,7 @@ pub fn Room.rejoin(edit self, client: ClientId, key: Str) -> (List<Message>, Cli
     else fail Refusal.wrong_key
   replaced: ClientId? = match @players[seat].presence {
     :here(previous) => previous
-    :away => none
+    :away(_) => none
     :gone => fail Refusal.wrong_key
   }
 
@@ -122,6 +126,7 @@ pub fn Room.act(edit self, client: ClientId, action: Action) -> List<Message> {
     :start => @start()
     :look => [Message { to: client, text: @view(seat) }]
     :play(move) => @play(seat, move) + @begin_turn()
+    :skip => @skip(seat) + @begin_turn()
     :preview(move) => [Message { to: client, text: @preview(seat, move) }]
   }
 }
@@ -137,13 +142,28 @@ fn Room.start(edit self) -> List<Message> {
   var rng = random.new(Random.bytes(8).be64(0) else panic("there are eight bytes"))
   rng.shuffle(edit @players)
   @game = Game(count, rng.next())
+  @turn_began = Clock.monotonic()
   @to_each(seat => "The candle is lit. The order of play is {@names().join(", ")}.\n{@view(seat)}")
 }
 
 fn Room.play(edit self, seat: Seat, move: Move) -> List<Message> {
   edit game = @game else fail Refusal.no_game
   event = game.play(seat, move)
+  @turn_began = Clock.monotonic()
   @to_everyone(screen.narration(event, @names(), seat))
+}
+
+// The time that a player has been away counts too, so the others don't wait anew in each round.
+fn Room.skip(edit self, asker: Seat) -> List<Message> {
+  mover = @game?.current_seat() else fail Refusal.no_game
+  if mover == asker { fail Refusal.own_turn }
+  missed_since = match @players[mover].presence {
+    :away(since) => min(since, @turn_began)
+    :here(_) | :gone => @turn_began
+  }
+
+  if Clock.monotonic() - missed_since < patience { fail Refusal.too_soon_to_skip }
+  @play(mover, :pass)
 }
 
 // Passes for those who have gone, and then shows the next player the board, or ends the game.
