@@ -85,7 +85,8 @@ fn Fortunes.affect(edit self, effect: Effect, caster: Seat, seat: Seat) -> List<
 
   match effect {
     :gift => [@award(seat)]
-    :bounty => [@award(seat), @award(seat)]
+    :bounty if @treasury.hoard.size >= 2 => [@award(seat), @award(seat)]
+    :bounty => [@award(seat)]
     :ward => [if @warded.add(seat) { :warded } else { :untouched }]
     :fumble => [@strip(seat, @cheapest(seat), thief: none)]
     :curse => [@strip(seat, @dearest(seat), thief: none)]

@@ -36,7 +36,7 @@ test "gifts come from the top of the hoard" {
 
 test "a bounty gives what's left of the hoard" {
   var fortunes = Fortunes(2, holding([Treasure.all.filter(treasure => treasure != :key)]))
-  expect fortunes.cast(:next, :bounty) == [(1, :gained(:key)), (1, :untouched)]
+  expect fortunes.cast(:next, :bounty) == [(1, :gained(:key))]
 }
 
 test "a fumble drops the cheapest treasure on the hoard, and a curse the dearest" {

@@ -9,6 +9,7 @@ import ./sheet { Face, Sheet }
 import ./treasury { Treasure }
 
 const hoard_preview = 3
+const treasures_per_line = 3
 
 pub fn columns(rows: [List<Text>], alignments: [unicode.Align] = []) -> Text {
   unicode.format_table(rows, alignments).lines().map(line => "  {line}\n").join("")
@@ -94,11 +95,13 @@ pub fn board(game: Game, names: [Name], viewer: Seat) -> Text {
 fn standings(fortunes: Fortunes, names: [Name]) -> Text {
   var rows = List<List<Text>>()
   for seat, name in names {
-    rows.push([
-      if fortunes.warded.has(seat) { "{name} (warded)" } else { name },
-      "{fortunes.treasury.score(seat)}",
-      fortunes.treasury.held_by(seat).map(treasure_words).join(", "),
-    ])
+    var label = if fortunes.warded.has(seat) { "{name} (warded)" } else { "{name}" }
+    var score = "{fortunes.treasury.score(seat)}"
+    held = fortunes.treasury.held_by(seat).map(treasure_words)
+    if held.is_empty() { rows.push([label, score]) }
+    for few in held.chunks(treasures_per_line) {
+      rows.push([replace(edit label, ""), replace(edit score, ""), few.join(", ")])
+    }
   }
 
   columns(rows, [:left, :right])

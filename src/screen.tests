@@ -54,6 +54,14 @@ expect ending(Fortunes(2, holding([[:egg], [:moth, :ladder]])), two).ends_with("
 expect ending(Fortunes(3, holding([[:egg], [], [:pearl]])), four[..3])
   .ends_with("\nann and cy share the win!\n")
 
+test "a long list of treasures goes on under its owner" {
+  expect standings(Fortunes(2, holding([[:moth, :egg, :key, :crown], []])), two).lines() == [
+    "  ann  16  Moon Moth (2), Ember Egg (5), Thorn Key (2)",
+    "           Thorn Crown (5)",
+    "  bob   0",
+  ]
+}
+
 // Plays a game at random, and returns all that the viewer is told, with the game as it ended.
 fn transcript(take game: Game, seed: u32, viewer: Seat) -> (Text, Game) {
   names = four[..game.fortunes.players]
