@@ -1,3 +1,5 @@
+import random
+
 fn Lobby.type_line(edit self, edit tx: Tx, client: ClientId, line: Str) {
   @run(edit tx, client, command.parse(line))
 }
@@ -29,4 +31,51 @@ test "a client that stops reading is dropped, without holding up the room" {
   outbox = lobby.take_output(slow)
   expect outbox.is_last and outbox.text.ends_with("\nYou fell too far behind.\n")
   expect outbox.text.size < max_outbox_size + 100
+}
+
+// Four people in two rooms type whatever they like, and their connections come and go.
+test "no mix of commands leaves a client, a seat or a room stranded" (seed: u32) {
+  lines = [
+    "start", "start", "look", "skip", "leave", "quit", "try refold b", "refold a", "insert e 2",
+  ]
+  var lobby = Lobby {}, tx = Tx.for_test(), rng = random.new(seed)
+  var clients = List.filled_by(4, _ => lobby.connect())
+  var rejoins: List<Text> = ["", "", "", ""]
+  for _ in 0..300 {
+    who = rng.below(4)
+    roll = rng.below(20)
+    line: Text = match roll {
+      0..=3 => "join room{rng.below(2)} p{who}"
+      4..=5 => rejoins[rng.below(4)]
+      6..=9 => lines[rng.below(lines.size)]
+      else => "cast {rng.below(6)}"
+    }
+
+    var draft = copy lobby
+    draft.type_line(edit tx, clients[who], line) catch refusal {
+      draft = lobby
+      draft.refuse(edit tx, clients[who], refusal)
+    }
+
+    lobby = draft
+    for person, edit client in clients {
+      outbox = lobby.take_output(client)
+      if outbox.text.cut_text("and type: ").1 is some(rest) { rejoins[person] = rest.cut('\n').0 }
+      if outbox.is_last or rng.below(100) == 0 {
+        lobby.disconnect(edit tx, client)
+        client = lobby.connect()
+      }
+    }
+
+    for name in lobby.rooms.keys() {
+      has_clients = lobby.clients.any((_, client) => client.room == name)
+      expect lobby.rooms.at(name).has_anyone_here() == has_clients
+      expect lobby.deserted.has(name) == not has_clients
+    }
+  }
+
+  for client in clients { lobby.disconnect(edit tx, client) }
+  _ = tasks.sleep(deserted_room_lifetime)
+  lobby.clear_deserted_rooms()
+  expect lobby.clients.is_empty() and lobby.rooms.is_empty() and lobby.deserted_at.is_empty()
 }

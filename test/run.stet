@@ -1,16 +1,73 @@
-// Tries the built server on real sockets, with many players at once.
+// Tries the built server on real sockets: 200 players play 50 whole games at once, each with all
+// twelve sheets in the book.
 import exec
 import net
 import settings
+import tasks
 import unix
 
-fn read_until(client: net.Conn, wanted: Str) -> Text {
+const rooms = 50
+
+type Player { socket: net.Conn, unread: Text = "", ending: Text = "" }
+
+fn Player.type_line(self, line: Str) { @socket.add("{line}\n".bytes) }
+
+// Returns all that arrives up to the end of the first line with one of the wanted words.
+fn Player.read_until(edit self, wanted: [Str]) -> Text {
   var text = ""
-  while not text.contains(wanted) {
-    text.add((client.next() else panic("the server hung up before saying {wanted}")).utf8_lossy())
+  loop {
+    (line, rest) = @unread.cut('\n')
+    if rest is some(later) {
+      if line.starts_with("! ") { panic("the server said {line}") }
+      text.add("{line}\n")
+      is_wanted = wanted.any(words => line.contains(words))
+      @unread = "{later}"
+      if is_wanted { return text }
+    } else {
+      @unread.add((@socket.next() else panic("the server hung up")).utf8_lossy())
+    }
+  }
+}
+
+// Empties the hand into the book, and then casts the first opening that isn't spent.
+fn choose_move(board: Str) -> Text {
+  rows = board.lines().map(line => line.words().list())
+  for row in rows {
+    if row is [letter, "outside:", ..] { return "insert {letter} 1" }
   }
 
-  text
+  for row in rows {
+    if row is [number, _, _, _, "|", _, _, _] { return "cast {number}" }
+  }
+
+  "refold a"
+}
+
+// Plays until the game ends, and returns the final scores and the winner.
+fn play(edit player: Player) -> Text {
+  loop {
+    text = player.read_until(["Your turn", "snaps shut"])
+    if text.contains("snaps shut") { return player.read_until(["Type start"]) }
+    player.type_line(choose_move(text))
+  }
+}
+
+fn play_in_room(port: net.Port, room: Int) {
+  var players = List<Player>()
+  for seat in 0..4 {
+    var player = Player { socket: net.connect("127.0.0.1", port) }
+    player.type_line("join room{room} player{seat}")
+    _ = player.read_until(["player{seat} sits down"])
+    players.push(player)
+  }
+
+  players[0].type_line("start")
+  tasks.each(edit players, (_, player) => { player.ending = play(edit player) })
+  if not players.all(
+    player => player.ending == players[0].ending and player.ending.contains(" win")
+  ) {
+    panic("the players disagree about the result")
+  }
 }
 
 fn main() {
@@ -21,10 +78,7 @@ fn main() {
     else panic("the server didn't start")
   if Exec.stream(server, :output)?.next() is none { panic("the server didn't start") }
 
-  var clients = List<net.Conn>()
-  for _ in 0..100 { clients.push(net.connect("127.0.0.1", port)) }
-  for i, client in clients { client.add("join room{i / 4} player{i}\n".bytes) }
-  for i, client in clients { _ = read_until(client, "player{i} sits down") }
+  _ = tasks.map_index(rooms, room => play_in_room(port, room))
 
   // On Windows, :term is a kill.
   stopped = exec.stop(server, :term, 10s)
