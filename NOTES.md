@@ -16,3 +16,17 @@ SPEC.md is a short brief, so the spells, the treasures and the end of the game a
 5. A strong spell always frightens the book into moving one sheet, and nothing else does.
 6. Every treasure is in exactly one place, and only a spell moves it.
 7. Nobody moves out of turn or for me, a refused move costs me nothing, and the game ends.
+
+## Other rules that a player would notice
+- The order of play is drawn at each start. A tie for the highest score is a shared win.
+- A spell's targets are chosen before it does anything, and are hit in the order of play, starting from the caster. That decides who gets which treasure.
+- Of treasures with equal worth, the first to go is the Moon's, then the Ember's, the Tide's and the Thorn's.
+- Wards don't stack, and one is used up only when it saves a treasure. A caster can't rob themselves.
+- A page that has been opened stays known wherever its sheet goes. The covers are as secret as any other page.
+- Names of rooms and players are 1 to 16 ASCII letters or digits. Case never matters.
+- Nobody can join a room during its game, or watch it.
+- A player who types `leave` or `quit` during a game is out for good, and their turns are skipped. Their sheets and treasures stay in play, and they can still win.
+- A player who is cut off during a game gets their seat back with `rejoin` and the key that they were given on joining. That closes their old connection if it's still open. A wrong key closes the connection that sent it.
+- Nobody's turn runs out by itself. Another player may `skip` someone whose turn has lasted three minutes, or who has been cut off for that long.
+- A game whose remaining players have all been cut off is kept for ten minutes, or until 1,000 newer games are in that state.
+- The server hangs up on a client that sends nothing for 30 minutes, stops for a minute partway through a line, sends a line of over 256 bytes, or falls 64 KB behind in reading.
