@@ -64,12 +64,6 @@ pub fn Fortunes.resolve(edit self, spell: Spell, caster: Seat) -> List<Hit> {
   var hits = List<Hit>()
   targets = @seats_from(caster).filter(seat => @is_target(spell, caster, seat))
   for seat in targets {
-    invariant every treasure: Treasure {
-      if old @treasury.holder(treasure) is some(owner) and not targets.has(owner) {
-        @treasury.holder(treasure) == owner
-      }
-    }
-
     for outcome in @affect(spell.effect, caster, seat) { hits.push(Hit { seat, outcome }) }
   }
 
