@@ -68,8 +68,11 @@ pub fn Game.play(edit self, seat: Seat, move: Move) -> Event fails Refusal {
 
   claim if move is :pass { @book == old @book and @loose == old @loose }
 
-  // **Treasures.** Only a spell moves one.
+  // **Treasures.** Only a spell moves one, and only its targets can lose any.
   claim if move is not :cast(_) { identical(@fortunes, old @fortunes) }
+  claim if succeeds and result is :cast(casting) {
+    magic.spares_bystanders(old @fortunes, @fortunes, casting.spell, seat)
+  }
 
   if @is_over() { fail Refusal.no_game }
   if seat != @current_seat() { fail Refusal.not_your_turn }

@@ -51,15 +51,24 @@ pub fn Fortunes.is_target(self, spell: Spell, caster: Seat, seat: Seat) -> Bool 
   }
 }
 
-// The targets are chosen before anything changes, and are hit in turn, starting from the caster.
-pub fn Fortunes.resolve(edit self, spell: Spell, caster: Seat) -> List<Hit> {
-  // **Bystanders.** Nobody loses a treasure to a spell that doesn't name them.
-  claim every treasure: Treasure {
-    if old @treasury.holder(treasure) is some(owner)
-        and not (old self).is_target(spell, caster, owner) {
-      @treasury.holder(treasure) == owner
+// **Bystanders.** Nobody loses a treasure to a spell that doesn't name them.
+pub spec fn spares_bystanders(
+  before: Fortunes,
+  after: Fortunes,
+  spell: Spell,
+  caster: Seat,
+) -> Bool {
+  every treasure: Treasure {
+    if before.treasury.holder(treasure) is some(owner)
+        and not before.is_target(spell, caster, owner) {
+      after.treasury.holder(treasure) == owner
     }
   }
+}
+
+// The targets are chosen before anything changes, and are hit in turn, starting from the caster.
+pub fn Fortunes.resolve(edit self, spell: Spell, caster: Seat) -> List<Hit> {
+  claim spares_bystanders(old self, self, spell, caster)
 
   var hits = List<Hit>()
   targets = @seats_from(caster).filter(seat => @is_target(spell, caster, seat))
