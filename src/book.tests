@@ -2,6 +2,8 @@ fn plain_sheet(letter: Char) -> Sheet { Sheet(letter, 0, (:caster, :gift), (:riv
 
 fn book_of(letters: Str) -> Book { Book(letters.char_list().map(plain_sheet)) }
 
+pub fn with_sheets(book: Book, take sheets: List<Sheet>) -> Book { Book { ..book, sheets } }
+
 fn label<Words>(page: Page<Words>) -> Text { "{page.id.sheet}{page.id.number}" }
 
 fn Book.openings(self) -> Text {

@@ -1,4 +1,6 @@
-import ./page { Effect, Page, PageId, Target }
+import ./book { with_sheets }
+import ./page { Effect, PageId }
+import ./sheet { reworded_sheet }
 import ./treasury { Treasure, holding }
 
 // Two players, whose every left page says "caster" and whose every right page has the one effect.
@@ -72,31 +74,15 @@ test "the game ends as soon as the hoard is empty" {
   expect game.play(1, :cast(2)) fails :no_game
 }
 
-// The same deal, but with other words on each page that `should_change` picks.
-pub fn rewritten(game: Game, should_change: fn(PageId) -> Bool) -> Game {
+// The same game, but with other words on each page that `should_change` picks. Each shift from 1 to
+// 5 gives different ones.
+pub fn rewritten(game: Game, shift: Int, should_change: fn(PageId) -> Bool) -> Game {
   Game {
     ..game,
-    book: Book(game.book.sheets.map(sheet => rewritten_sheet(sheet, should_change))),
-    loose: game.loose.map(sheet => rewritten_sheet(sheet, should_change)),
+    book: with_sheets(
+      game.book,
+      game.book.sheets.map(sheet => reworded_sheet(sheet, shift, should_change)),
+    ),
+    loose: game.loose.map(sheet => reworded_sheet(sheet, shift, should_change)),
   }
-}
-
-fn rewritten_sheet(sheet: Sheet, should_change: fn(PageId) -> Bool) -> Sheet {
-  faces = [sheet.outside, sheet.inside].map(
-    face => (
-      rewritten_page(face.left, Target.all, should_change),
-      rewritten_page(face.right, Effect.all, should_change),
-    )
-  )
-  Sheet(sheet.letter, sheet.scribe, faces[0], faces[1])
-}
-
-fn rewritten_page<Words: Copy + Equal>(
-  page: Page<Words>,
-  choices: [Words],
-  should_change: fn(PageId) -> Bool,
-) -> Words {
-  words = page.seen_by(page.scribe) else panic("a scribe can read their page")
-  if not should_change(page.id) { return words }
-  choices[((choices.find(words) else panic("every word is a choice")) + 1) % choices.size]
 }

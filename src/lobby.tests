@@ -1,7 +1,30 @@
 import random
+import ./game { Game }
+import ./room { game_in, set_game }
 
 fn Lobby.type_line(edit self, edit tx: Tx, client: ClientId, line: Str) {
   @run(edit tx, client, command.parse(line))
+}
+
+// Runs a line as a connection does: on a draft, which is thrown away if the line is refused.
+pub fn enter_line(edit lobby: Lobby, client: ClientId, line: Str) {
+  var draft = copy lobby, tx = Tx.for_test()
+  draft.type_line(edit tx, client, line) catch refusal {
+    lobby.refuse(edit tx, client, refusal)
+    return
+  }
+
+  lobby = draft
+}
+
+pub fn empty_lobby() -> Lobby { Lobby {} }
+
+pub fn game_of_room(lobby: Lobby, room_name: Name) -> Game? {
+  game_in(try lobby.rooms.get(room_name))
+}
+
+pub fn set_game_of_room(edit lobby: Lobby, room_name: Name, take game: Game) {
+  set_game(edit lobby.rooms.at_to_edit(room_name), game)
 }
 
 test "the oldest deserted game makes way when there are too many" {
@@ -51,13 +74,7 @@ test "no mix of commands leaves a client, a seat or a room stranded" (seed: u32)
       else => "cast {rng.below(6)}"
     }
 
-    var draft = copy lobby
-    draft.type_line(edit tx, clients[who], line) catch refusal {
-      draft = lobby
-      draft.refuse(edit tx, clients[who], refusal)
-    }
-
-    lobby = draft
+    enter_line(edit lobby, clients[who], line)
     for person, edit client in clients {
       outbox = lobby.take_output(client)
       if outbox.text.cut_text("and type: ").1 is some(rest) { rejoins[person] = rest.cut('\n').0 }

@@ -111,6 +111,15 @@ test "trying a move shows its result to that player alone, and changes nothing" 
   })
 }
 
+test "a player who tries a move out of turn sees their own pages" with scenarios {
+  with_server(() => {
+    [_, second] = start_game("den", ["ann", "bob"]) else panic("two players")
+    preview = send(second, "try refold a\n")
+    expect preview.contains("  1  A ") and between(preview, "  1  A ", "|").contains("?")
+    expect between(preview, "  2  B {second}", "B {second}").count("*") == 2
+  })
+}
+
 test "the server explains itself, and quit hangs up" with scenarios {
   with_server(() => {
     gather("den", ["ann", "bob"])
@@ -199,6 +208,21 @@ test "a player who is cut off gets their seat back, and only with their key" wit
 
     _ = send("ann", "leave\n")
     expect send("ann", rejoin).starts_with("! That key doesn't fit")
+  })
+}
+
+test "each player who comes back is shown their own view, in turn or out of it" with scenarios {
+  with_server(() => {
+    names: List<Text> = ["ann", "bob", "cy"]
+    advice = names.map(name => send(name, "join den {name}\n"))
+    _ = send("ann", "start\n")
+    for i, name in names {
+      _ = receive(name)
+      board = send(name, "look\n")
+      close(name)
+      rejoin = between(advice[i], "connect again and type: ", "\n")
+      expect send(name, "{rejoin}\n").cut('\n').1 == "{name} is back.\n{board}"
+    }
   })
 }
 

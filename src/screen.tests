@@ -106,5 +106,5 @@ test "nothing that a player is told depends on others' unopened pages" (
     }
   }
 
-  expect transcript(rewritten(dealt, id => secrets.has(id)), seed, viewer).0 == told
+  expect transcript(rewritten(dealt, 1, id => secrets.has(id)), seed, viewer).0 == told
 }

@@ -1,0 +1,214 @@
+// Five people spend an evening at one room, typing in turn and out of it, losing their connections
+// and coming back. All that each connection is sent is checked after every step. Who sits where and
+// which pages have been opened are taken from what the players are told, and not from the room.
+import random
+import shared_state { Tx }
+import tasks
+import ./command { Name }
+import ./game { Game, Move, rewritten }
+import ./lobby { Lobby, empty_lobby, enter_line, game_of_room, set_game_of_room }
+import ./magic { PlayerCount }
+import ./page { PageId }
+import ./paper { random_move }
+import ./room { ClientId }
+import ./screen
+
+const names: List<Name> = ["ann", "bob", "cy", "di", "eve"]
+
+data Guest { name: Name, client: ClientId, key: Text = "", is_seated: Bool = false }
+
+type Step = say(Text) | play(Move) | try_out(Move) | lose_connection | rejoin
+
+type Evening {
+  lobby: Lobby,
+  guests: List<Guest>,
+  order: List<Name> = [],  // the order of play
+  opened: Set<PageId> = Set(),
+}
+
+fn Evening.new() -> Evening {
+  var lobby = empty_lobby()
+  guests = names.map(name => Guest { name, client: lobby.connect() })
+  Evening { lobby, guests }
+}
+
+fn Evening.game(self) -> Game? { game_of_room(@lobby, "den") }
+
+fn move_words(move: Move) -> Text {
+  match move {
+    :insert(letter, depth) => "insert {letter} {depth + 1}"
+    :refold(letter) => "refold {letter}"
+    :cast(opening) => "cast {opening}"
+    :pass => "pass"
+  }
+}
+
+// Returns what each guest is sent. A rejoin comes from a new connection, and the old one may
+// still be open.
+fn Evening.take_step(edit self, who: Int, step: Step) -> List<Text> {
+  Guest { client, key, .. } = @guests[who]
+  var tx = Tx.for_test()
+  match step {
+    :say(line) => enter_line(edit @lobby, client, line)
+    :play(move) => enter_line(edit @lobby, client, move_words(move))
+    :try_out(move) => enter_line(edit @lobby, client, "try {move_words(move)}")
+    :lose_connection => {
+      @lobby.disconnect(edit tx, client)
+      @guests[who].client = @lobby.connect()
+    }
+    :rejoin => {
+      @guests[who].client = @lobby.connect()
+      enter_line(edit @lobby, @guests[who].client, "rejoin den {key}")
+      expect @lobby.take_output(client).text is "" | "You have rejoined on another connection.\n"
+      @lobby.disconnect(edit tx, client)
+    }
+  }
+
+  @guests.map(guest => @lobby.take_output(guest.client).text)
+}
+
+fn between(text: Str, start: Str, end: Str) -> Text? {
+  (try text.cut_text(start).1).cut_text(end).0
+}
+
+// Takes a step, and checks what everyone is sent.
+fn Evening.check_step(edit self, who: Int, step: Step, edit rng: random.Rng) {
+  before = copy self
+  sent = @take_step(who, step)
+  @take_notes(before, who, step, sent[who])
+  for viewer, guest in @guests {
+    text = sent[viewer]
+    expect @guests.all(other => other == guest or other.key == "" or not text.contains(other.key))
+    if viewer != who and (not guest.is_seated or sent[who].starts_with("! ")) { expect text == "" }
+    if text == "" { continue }
+
+    @check_view(guest, text, if viewer == who { step } else { none })
+
+    // Take the step again, with other words on every page that this guest shouldn't know.
+    game = before.game() else continue
+    var twin = copy before
+    secrets = @secrets_from(guest, game)
+    set_game_of_room(
+      edit twin.lobby,
+      "den",
+      rewritten(game, rng.between(1, 5), id => secrets.has(id)),
+    )
+    expect twin.take_step(who, step)[viewer] == text
+  }
+}
+
+// Follows the room from what the guest who took a step was told.
+fn Evening.take_notes(edit self, before: Evening, who: Int, step: Step, reply: Str) {
+  edit guest = @guests[who]
+  if between(reply, "type: rejoin den ", "\n") is some(key) {
+    guest.key = key
+    guest.is_seated = true
+  }
+
+  if step is :rejoin { guest.is_seated = reply.starts_with("{guest.name} is back.") }
+  if step is :lose_connection or reply.starts_with("You have left") { guest.is_seated = false }
+  if between(reply, "The order of play is ", ".") is some(order) {
+    @order = order.split_text(", ").map(name => Name.of(name) else panic("{name} isn't a name"))
+    @opened = Set()
+  }
+
+  if step is :play(:cast(number)) and reply.contains("opens the book") {
+    opening = (before.game() else panic("a cast needs a game")).book.opening(number)
+    @opened.extend([opening.left.id, opening.right.id])
+  }
+}
+
+// The sheets are dealt around the table, so a sheet's letter says whose it is.
+fn Evening.secrets_from(self, guest: Guest, game: Game) -> Set<PageId> {
+  var secrets = Set<PageId>()
+  for sheet in game.book.sheets + game.loose {
+    if @order[(Int(sheet.letter) - 'A') % @order.size] == guest.name { continue }
+    for number in 1..=4 {
+      id = PageId { sheet: sheet.letter, number }
+      if not @opened.has(id) { secrets.add(id) }
+    }
+  }
+
+  secrets
+}
+
+// A guest is shown the book when they should be, and as their own seat knows it.
+fn Evening.check_view(self, guest: Guest, text: Str, own_step: Step?) {
+  if text.starts_with("! ") {
+    expect text.lines().size == 1 and own_step is not none
+    return
+  }
+
+  game = @game() else return
+  seat = @order.find(guest.name) else panic("{guest.name} isn't playing, and was sent {text}")
+  mover = @order[game.turns_taken % @order.size]
+  prompt: Text = if mover == guest.name {
+    "Your turn: insert SHEET DEPTH, refold SHEET or cast OPENING.\n"
+  } else {
+    "Waiting for {mover}.\n"
+  }
+
+  view = screen.board(game, @order, seat) + prompt
+  if own_step is some(:try_out(move)) {
+    expect text == "If you did that:\n" + screen.pages(game.preview(seat, move), @order, seat)
+  } else if own_step == :say("look") {
+    expect text == view
+  } else if own_step == :rejoin {
+    expect text == "{guest.name} is back.\n{view}"
+  } else if text.contains("The candle is lit") {
+    expect text == "The candle is lit. The order of play is {@order.join(", ")}.\n{view}"
+  } else if text.contains("Your turn") {
+    expect text.ends_with(view) and text.count("The book, from") == 1
+  } else {
+    expect not text.contains("The book, from") and not text.contains("Your hand")
+  }
+}
+
+// Mostly the player whose turn it is makes a move, so that the game gets to its end.
+fn Evening.random_step(self, game: Game, edit rng: random.Rng) -> (Int, Step) {
+  mover = names.find(@order[game.current_seat()]) else panic("the mover is a guest")
+  who = match rng.below(8) {
+    0..=2 => mover
+    3..=6 => rng.below(@order.size)
+    else => rng.below(names.size)
+  }
+
+  if not @guests[who].is_seated and rng.below(2) == 0 { return (who, :rejoin) }
+  step: Step = match rng.below(200) {
+    0 => :say("leave")
+    1..=10 => :lose_connection
+    11..=20 => :rejoin
+    21..=30 => :say("look")
+    31..=40 => :say("skip")
+    41..=45 => :say("join den {names[who]}")
+    46..=50 => :say("start")
+    51..=70 => :try_out(random_move(game, edit rng))
+    71..=80 => :try_out(:refold('A'))  // This one is never refused.
+    else => :play(random_move(game, edit rng))
+  }
+
+  (who, step)
+}
+
+test "over a whole game, each connection is sent its own view and nobody's secrets" (
+  players: PlayerCount,
+  seed: u32,
+) {
+  set_time_limit(120s)
+  var evening = Evening(), rng = random.new(seed)
+  for who in 0..players {
+    evening.check_step(who, :say("join den {names[who]}"), edit rng)
+  }
+
+  evening.check_step(rng.below(players), :say("start"), edit rng)
+  expect evening.order.size == players
+
+  var steps = 0
+  while evening.game() is some(game) {
+    (who, step) = evening.random_step(game, edit rng)
+    evening.check_step(who, step, edit rng)
+    if rng.below(10) == 0 { _ = tasks.sleep(2m) }
+    steps += 1
+    expect steps < 2000
+  }
+}
