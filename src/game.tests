@@ -61,6 +61,26 @@ test "a strong spell sends any one sheet to any other depth" {
   expect nests == Set.of<Text>(["BAC", "BCA", "ACB", "CAB"])
 }
 
+test "a fright can't be foretold from the last one" {
+  var pairs = Set<(Int, Int)>()
+  for seed in 0..40 {
+    var game = game_of(:curse, u64(seed))
+    pairs.add((game.frighten().from, game.frighten().from))
+  }
+
+  expect pairs.size == 4
+}
+
+test "the first fright differs from one deal to another" {
+  var depths = Set<Int>()
+  for seed in 0..40 {
+    var game = Game(4, u64(seed))
+    depths.add(game.frighten().from)
+  }
+
+  expect depths.size == 4
+}
+
 test "the game ends after its last turn" {
   var game = game_of(:gift)
   for turn in 0..36 { _ = game.play(turn % 2, :refold('A')) }

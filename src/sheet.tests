@@ -9,3 +9,13 @@ pub fn reworded_sheet(sheet: Sheet, shift: Int, should_change: fn(PageId) -> Boo
 
   Sheet { ..sheet, outside: faces[0], inside: faces[1] }
 }
+
+// What the sheet's scribe reads on its outside, and on its inside.
+pub fn words_on(sheet: Sheet) -> List<(Target, Effect)> {
+  [sheet.outside, sheet.inside].map(
+    face => (
+      face.left.seen_by(sheet.scribe) else panic("a scribe can read their page"),
+      face.right.seen_by(sheet.scribe) else panic("a scribe can read their page"),
+    )
+  )
+}

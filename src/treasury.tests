@@ -29,3 +29,13 @@ test "the hoard gives out each treasure once" (seed: u32) {
   expect treasury.award(0) is none
   expect treasury.held_by(0).size == 16
 }
+
+test "any treasure can be anywhere in a new hoard" {
+  var seen = Set<(Int, Treasure)>()
+  for seed in 0..300 {
+    var rng = random.new(seed)
+    for place, treasure in Treasury(edit rng).hoard { seen.add((place, treasure)) }
+  }
+
+  expect seen.size == 16 * 16
+}
