@@ -6,6 +6,7 @@ import ./magic { Fortunes, Hit, PlayerCount }
 import ./page { Seat }
 import ./refusal { Refusal }
 import ./sheet { Sheet }
+import ./spell_rules
 import ./treasury { Treasury }
 
 pub const max_turns = 36  // Two, three or four players can share these equally.
@@ -71,7 +72,7 @@ pub fn Game.play(edit self, seat: Seat, move: Move) -> Event fails Refusal {
   // **Treasures.** Only a spell moves one, and only its targets can lose any.
   claim if move is not :cast(_) { identical(@fortunes, old @fortunes) }
   claim if succeeds and result is :cast(casting) {
-    magic.spares_bystanders(old @fortunes, @fortunes, casting.spell, seat)
+    spell_rules.spares_bystanders(old @fortunes, @fortunes, casting.spell, seat)
   }
 
   if @is_over() { fail Refusal.no_game }

@@ -1,6 +1,7 @@
 // What a spell does to the players.
 import ./book { Spell }
 import ./page { Effect, Seat, max_players }
+import ./spell_rules as rules
 import ./treasury { Treasure, Treasury }
 
 pub type PlayerCount = Int where 2 <= it <= max_players
@@ -33,14 +34,22 @@ fn Fortunes.seats_from(self, first: Seat) -> List<Seat> {
 }
 
 pub fn Fortunes.is_leader(self, seat: Seat) -> Bool {
+  claim result == rules.has_highest_score(self, seat)
+
   @seats_from(0).all(other => @treasury.score(other) <= @treasury.score(seat))
 }
 
 fn Fortunes.is_laggard(self, seat: Seat) -> Bool {
+  claim result == rules.has_lowest_score(self, seat)
+
   @seats_from(0).all(other => @treasury.score(other) >= @treasury.score(seat))
 }
 
-pub fn Fortunes.is_target(self, spell: Spell, caster: Seat, seat: Seat) -> Bool {
+fn Fortunes.is_target(self, spell: Spell, caster: Seat, seat: Seat) -> Bool {
+  require caster < @players
+
+  claim result == rules.is_named(self, spell, caster, seat)
+
   match spell.target {
     :caster => seat == caster
     :scribe => seat == spell.scribe
@@ -51,24 +60,11 @@ pub fn Fortunes.is_target(self, spell: Spell, caster: Seat, seat: Seat) -> Bool 
   }
 }
 
-// **Bystanders.** Nobody loses a treasure to a spell that doesn't name them.
-pub spec fn spares_bystanders(
-  before: Fortunes,
-  after: Fortunes,
-  spell: Spell,
-  caster: Seat,
-) -> Bool {
-  every treasure: Treasure {
-    if before.treasury.holder(treasure) is some(owner)
-        and not before.is_target(spell, caster, owner) {
-      after.treasury.holder(treasure) == owner
-    }
-  }
-}
-
 // The targets are chosen before anything changes, and are hit in turn, starting from the caster.
 pub fn Fortunes.resolve(edit self, spell: Spell, caster: Seat) -> List<Hit> {
-  claim spares_bystanders(old self, self, spell, caster)
+  require caster < @players
+
+  claim rules.spares_bystanders(old self, self, spell, caster)
 
   var hits = List<Hit>()
   targets = @seats_from(caster).filter(seat => @is_target(spell, caster, seat))

@@ -46,9 +46,30 @@ pub fn Treasury.held_by(self, seat: Seat) -> List<Treasure> {
   Treasure.all.filter(treasure => @holder(treasure) == seat)
 }
 
+// A player scores each treasure's worth, and 2 more for each pair that shares a charm.
+pub spec fn Treasury.points(self, seat: Seat) -> Int {
+  opaque
+
+  held = Treasure.all.filter(treasure => @holder(treasure) == seat)
+  pairs = held.count(treasure => treasure.charm == :moon) / 2
+    + held.count(treasure => treasure.charm == :ember) / 2
+    + held.count(treasure => treasure.charm == :tide) / 2
+    + held.count(treasure => treasure.charm == :thorn) / 2
+  held.sum(treasure => treasure.worth) + 2 * pairs
+}
+
 pub fn Treasury.score(self, seat: Seat) -> Int {
+  claim result == @points(seat)
+
   held = @held_by(seat)
   pairs = Charm.all.sum(charm => held.count(treasure => treasure.charm == charm) / 2)
+  prove held == Treasure.all.filter(treasure => @holder(treasure) == seat)
+  prove Charm.all == [Charm.moon, :ember, :tide, :thorn]
+  prove pairs == held.count(treasure => treasure.charm == :moon) / 2
+    + held.count(treasure => treasure.charm == :ember) / 2
+    + held.count(treasure => treasure.charm == :tide) / 2
+    + held.count(treasure => treasure.charm == :thorn) / 2
+  prove held.sum(treasure => Int(treasure.worth)) == held.sum(treasure => treasure.worth)
   held.sum(treasure => Int(treasure.worth)) + pair_bonus * pairs
 }
 
