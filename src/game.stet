@@ -69,10 +69,16 @@ pub fn Game.play(edit self, seat: Seat, move: Move) -> Event fails Refusal {
 
   claim if move is :pass { @book == old @book and @loose == old @loose }
 
-  // **Treasures.** Only a spell moves one, and only its targets can lose any.
+  // **Treasures.** Only a spell moves one. It does what its pages say, and what the players are
+  // told.
   claim if move is not :cast(_) { identical(@fortunes, old @fortunes) }
   claim if succeeds and result is :cast(casting) {
-    spell_rules.spares_bystanders(old @fortunes, @fortunes, casting.spell, seat)
+    Casting { spell, hits, .. } = casting
+    spell_rules.are_due(old @fortunes, spell, seat, hits)
+      and spell_rules.is_whole_truth(old @fortunes, @fortunes, seat, hits)
+      and @fortunes.treasury.hoard
+        == spell_rules.hoard_after(old @fortunes.treasury.hoard, spell.effect, hits)
+      and spell_rules.spares_bystanders(old @fortunes, @fortunes, spell, seat)
   }
 
   if @is_over() { fail Refusal.no_game }

@@ -60,22 +60,62 @@ fn Fortunes.is_target(self, spell: Spell, caster: Seat, seat: Seat) -> Bool {
   }
 }
 
+spec fn is_unchanged(before: Fortunes, after: Fortunes, seat: Seat) -> Bool {
+  after.warded.has(seat) == before.warded.has(seat) and every treasure: Treasure {
+    (after.treasury.holder(treasure) == seat) == (before.treasury.holder(treasure) == seat)
+  }
+}
+
 // The targets are chosen before anything changes, and are hit in turn, starting from the caster.
 pub fn Fortunes.resolve(edit self, spell: Spell, caster: Seat) -> List<Hit> {
   require caster < @players
 
+  claim rules.are_due(old self, spell, caster, result)
+  claim rules.is_whole_truth(old self, self, caster, result)
+  claim @treasury.hoard == rules.hoard_after(old @treasury.hoard, spell.effect, result)
   claim rules.spares_bystanders(old self, self, spell, caster)
 
   var hits = List<Hit>()
   targets = @seats_from(caster).filter(seat => @is_target(spell, caster, seat))
-  for seat in targets {
-    for outcome in @affect(spell.effect, caster, seat) { hits.push(Hit { seat, outcome }) }
+  spec seats = targets.map(seat => Int(seat))
+  spec hoard = @treasury.hoard
+  prove @seats_from(caster).map(seat => Int(seat))
+    == range_list(caster, @players) + range_list(0, caster)
+  prove seats == rules.named_seats(self, spell, caster)
+  prove targets.all_distinct(seat => seat)
+  prove every i in 1..targets.size { targets[i] != caster }
+  for at, seat in targets {
+    invariant every i in at..targets.size { is_unchanged(old self, self, targets[i]) }
+    invariant hits.map(hit => Int(hit.seat))
+      == rules.seats_hit(seats[..at], spell.effect, hoard.size)
+    invariant every hit in hits { targets[..at].has(hit.seat) }
+    invariant if spell.effect is :bounty { min(hits.size, hoard.size) == min(2 * at, hoard.size) }
+    invariant every i, hit in hits { rules.is_due(old self, spell.effect, caster, i, hit) }
+    invariant rules.is_whole_truth(old self, self, caster, hits)
+    invariant @treasury.hoard == rules.hoard_after(hoard, spell.effect, hits)
+
+    spec earlier = hits
+    spec before = self
+    prove is_unchanged(old self, self, seat)
+    more = @affect(spell.effect, caster, seat).map(outcome => Hit { seat, outcome })
+    prove every i, hit in more {
+      rules.is_due(old self, spell.effect, caster, earlier.size + i, hit)
+    }
+
+    prove every hit in more { rules.has_happened(old self, self, caster, hit) }
+    prove every hit in earlier { rules.has_happened(old self, self, caster, hit) }
+    hits += more
   }
 
   hits
 }
 
 fn Fortunes.affect(edit self, effect: Effect, caster: Seat, seat: Seat) -> List<Outcome> {
+  spec hits = result.map(outcome => Hit { seat, outcome })
+  claim result.size == if effect is :bounty and old @treasury.hoard.size >= 2 { 2 } else { 1 }
+  claim every i, hit in hits { rules.is_due(old self, effect, caster, i, hit) }
+  claim rules.is_whole_truth(old self, self, caster, hits)
+  claim @treasury.hoard == rules.hoard_after(old @treasury.hoard, effect, hits)
   claim every treasure: Treasure {
     if old @treasury.holder(treasure) is some(owner) and owner != seat {
       @treasury.holder(treasure) == owner
@@ -95,10 +135,22 @@ fn Fortunes.affect(edit self, effect: Effect, caster: Seat, seat: Seat) -> List<
 }
 
 fn Fortunes.cheapest(self, seat: Seat) -> Treasure? {
+  claim if result is some(treasure) {
+    rules.is_cheapest(self, seat, treasure)
+  } else {
+    rules.has_nothing(self, seat)
+  }
+
   @treasury.held_by(seat).min_by(treasure => treasure.worth)
 }
 
 fn Fortunes.dearest(self, seat: Seat) -> Treasure? {
+  claim if result is some(treasure) {
+    rules.is_dearest(self, seat, treasure)
+  } else {
+    rules.has_nothing(self, seat)
+  }
+
   @treasury.held_by(seat).max_by(treasure => treasure.worth)
 }
 

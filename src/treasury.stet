@@ -43,6 +43,12 @@ pub fn Treasury.new(edit rng: random.Rng) -> Treasury {
 pub fn Treasury.holder(self, treasure: Treasure) -> Seat? { @holders.get(treasure) }
 
 pub fn Treasury.held_by(self, seat: Seat) -> List<Treasure> {
+  // They're in the table's order, which settles ties.
+  claim every i, earlier in result {
+    every later in result[i..] { Int(earlier) <= Int(later) }
+  }
+
+  prove every i, treasure in Treasure.all { Int(treasure) == i }
   Treasure.all.filter(treasure => @holder(treasure) == seat)
 }
 
@@ -65,10 +71,11 @@ pub fn Treasury.score(self, seat: Seat) -> Int {
   pairs = Charm.all.sum(charm => held.count(treasure => treasure.charm == charm) / 2)
   prove held == Treasure.all.filter(treasure => @holder(treasure) == seat)
   prove Charm.all == [Charm.moon, :ember, :tide, :thorn]
-  prove pairs == held.count(treasure => treasure.charm == :moon) / 2
-    + held.count(treasure => treasure.charm == :ember) / 2
-    + held.count(treasure => treasure.charm == :tide) / 2
-    + held.count(treasure => treasure.charm == :thorn) / 2
+  prove pairs
+    == held.count(treasure => treasure.charm == :moon) / 2
+      + held.count(treasure => treasure.charm == :ember) / 2
+      + held.count(treasure => treasure.charm == :tide) / 2
+      + held.count(treasure => treasure.charm == :thorn) / 2
   prove held.sum(treasure => Int(treasure.worth)) == held.sum(treasure => treasure.worth)
   held.sum(treasure => Int(treasure.worth)) + pair_bonus * pairs
 }
