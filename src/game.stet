@@ -78,7 +78,12 @@ pub fn Game.play(edit self, seat: Seat, move: Move) -> Event fails Refusal {
       and spell_rules.is_whole_truth(old @fortunes, @fortunes, seat, hits)
       and @fortunes.treasury.hoard
         == spell_rules.hoard_after(old @fortunes.treasury.hoard, spell.effect, hits)
-      and spell_rules.spares_bystanders(old @fortunes, @fortunes, spell, seat)
+  }
+
+  claim if succeeds and result is :cast(casting) {
+    spell_rules.spares_bystanders(old @fortunes, @fortunes, casting.spell, seat)
+      and spell_rules.enriches_rightly(old @fortunes, @fortunes, casting.spell, seat)
+      and spell_rules.limits_losses(old @fortunes, @fortunes)
   }
 
   if @is_over() { fail Refusal.no_game }

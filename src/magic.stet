@@ -74,6 +74,8 @@ pub fn Fortunes.resolve(edit self, spell: Spell, caster: Seat) -> List<Hit> {
   claim rules.is_whole_truth(old self, self, caster, result)
   claim @treasury.hoard == rules.hoard_after(old @treasury.hoard, spell.effect, result)
   claim rules.spares_bystanders(old self, self, spell, caster)
+  claim rules.enriches_rightly(old self, self, spell, caster)
+  claim rules.limits_losses(old self, self)
 
   var hits = List<Hit>()
   targets = @seats_from(caster).filter(seat => @is_target(spell, caster, seat))

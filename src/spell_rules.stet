@@ -154,3 +154,41 @@ pub spec fn spares_bystanders(
     }
   }
 }
+
+// **Gains.** A treasure comes to a player only as a gift from the hoard to someone who is named, or
+// as a theft by the caster.
+pub spec fn enriches_rightly(
+  before: Fortunes,
+  after: Fortunes,
+  spell: Spell,
+  caster: Seat,
+) -> Bool {
+  every treasure: Treasure {
+    was_with = before.treasury.holder(treasure)
+    if after.treasury.holder(treasure) is some(gainer) and was_with != gainer {
+      gainer < before.players
+        and if was_with is none {
+          spell.effect is :gift | :bounty and is_named(before, spell, caster, gainer)
+        } else {
+          spell.effect is :filch | :plunder and gainer == caster
+        }
+    }
+  }
+}
+
+pub spec fn is_lost(before: Fortunes, after: Fortunes, seat: Seat, treasure: Treasure) -> Bool {
+  before.treasury.holder(treasure) == seat and after.treasury.holder(treasure) != seat
+}
+
+// **Losses.** One spell never costs a player two treasures, or a warded player any.
+pub spec fn limits_losses(before: Fortunes, after: Fortunes) -> Bool {
+  every seat: Seat {
+    every treasure: Treasure {
+      if is_lost(before, after, seat, treasure) {
+        not before.warded.has(seat) and every other: Treasure {
+          if is_lost(before, after, seat, other) { other == treasure }
+        }
+      }
+    }
+  }
+}
