@@ -3,7 +3,7 @@ import random
 import ./book { Book, Spell }
 import ./deck
 import ./magic { Fortunes, Hit, PlayerCount }
-import ./page { Seat }
+import ./page { PageId, Seat }
 import ./refusal { Refusal }
 import ./sheet { Sheet }
 import ./spell_rules
@@ -32,6 +32,11 @@ pub fn Game.new(players: PlayerCount, seed: u64) -> Game {
 pub fn Game.current_seat(self) -> Seat { @turns_taken % @fortunes.players }
 
 pub fn Game.is_over(self) -> Bool {
+  claim result == every seat: Seat { not is_turn_of(self, seat) }
+
+  prove is_turn_of(self, @current_seat())
+    or @turns_taken == 36
+    or @fortunes.treasury.hoard.is_empty()
   @turns_taken == max_turns or @fortunes.treasury.hoard.is_empty()
 }
 
@@ -49,25 +54,34 @@ pub data Casting { opening: Int, spell: Spell, hits: List<Hit>, fright: Fright? 
 pub data Fright { letter: Char, from: Int, to: Int }
 
 pub fn Game.play(edit self, seat: Seat, move: Move) -> Event fails Refusal {
-  // **Turns.** Only the player whose turn it is can move, and a refused move changes nothing.
-  claim if succeeds {
-    seat == old @turns_taken % old @fortunes.players and not (old self).is_over()
-  }
-
+  // **Turns.** A move is accepted exactly when it's fair, and a refused move changes nothing.
+  claim succeeds == (is_turn_of(old self, seat) and is_possible(old self, seat, move))
   claim if succeeds { @turns_taken == old @turns_taken + 1 }
+  claim @fortunes.players == old @fortunes.players
   claim if fails { identical(self, old self) }
 
-  // **Sheets.** Each move does its one thing to the binding.
+  // **Sheets.** Each move does its one thing to the binding, and that's what's announced.
   claim if succeeds and move is :insert(letter, depth) {
-    is_insert(old self, self, seat, letter, depth)
+    result == :inserted(letter, depth) and is_insert(old self, self, seat, letter, depth)
   }
 
-  claim if succeeds and move is :refold(letter) { is_refold(old self, self, letter) }
+  claim if succeeds and move is :refold(letter) {
+    result == :refolded(letter) and is_refold(old self, self, letter)
+  }
+
   claim if succeeds and move is :cast(opening) {
     result is :cast(casting) and is_cast(old self, self, opening, casting)
   }
 
   claim if move is :pass { @book == old @book and @loose == old @loose }
+  claim if succeeds and move is :pass { result is :passed }
+
+  // **Spent pages.** A pair is spent by being cast and in no other way, and then it stays spent.
+  claim if succeeds and move is :cast(opening) {
+    @book.spent == old @book.spent + [pair_at(old @book, opening)]
+  } else {
+    @book.spent == old @book.spent
+  }
 
   // **Treasures.** Only a spell moves one. It does what its pages say, and what the players are
   // told.
@@ -146,6 +160,32 @@ fn Game.frighten(edit self) -> Fright {
   Fright { letter: @book.sheets[to].letter, from, to }
 }
 
+// ## Which moves are fair
+
+spec fn is_turn_of(game: Game, seat: Seat) -> Bool {
+  game.turns_taken < 36
+    and game.fortunes.treasury.hoard.size > 0
+    and seat == game.turns_taken % game.fortunes.players
+}
+
+spec fn pair_at(book: Book, number: Int) -> (PageId, PageId) {
+  require 0 < number < 2 * book.sheets.size
+
+  (book.opening(number).left.id, book.opening(number).right.id)
+}
+
+spec fn is_possible(game: Game, seat: Seat, move: Move) -> Bool {
+  sheets = game.book.sheets
+  match move {
+    :insert(letter, depth) => 0 <= depth <= sheets.size
+      and game.loose.any(sheet => sheet.letter == letter and sheet.scribe == seat)
+    :refold(letter) => sheets.any(sheet => sheet.letter == letter)
+    :cast(opening) =>
+      0 < opening < 2 * sheets.size and not game.book.spent.has(pair_at(game.book, opening))
+    :pass => true
+  }
+}
+
 // ## What each move should do
 
 // One of the player's own sheets goes, whole, from their hand into the nest.
@@ -172,16 +212,19 @@ spec fn is_refold(before: Game, after: Game, letter: Char) -> Bool {
 // depth if the spell is strong, and none does if it isn't.
 spec fn is_cast(before: Game, after: Game, opening: Int, casting: Casting) -> Bool {
   sheets = after.book.sheets
-  before.book.has_opening(opening)
+  0 < opening < 2 * before.book.sheets.size
+    and casting.opening == opening
     and casting.spell == before.book.opening(opening).spell()
     and after.loose == before.loose
-    and if casting.fright is some(Fright { from, to, .. }) {
-      casting.spell.effect.is_strong
+    and if casting.fright is some(Fright { letter, from, to }) {
+      casting.spell.effect is :bounty | :curse | :plunder
         and from != to
         and 0 <= from < sheets.size
         and 0 <= to < sheets.size
+        and sheets[to].letter == letter
         and book.is_opened_at(before.book.sheets, book.moved(sheets, to, from), opening)
     } else {
-      not casting.spell.effect.is_strong and book.is_opened_at(before.book.sheets, sheets, opening)
+      casting.spell.effect is :gift | :ward | :fumble | :filch
+        and book.is_opened_at(before.book.sheets, sheets, opening)
     }
 }
