@@ -25,6 +25,9 @@ expect Effect.all.sum(copies_of_effect) == 2 * letters.size
 // Deals the sheets around the table, starting at seat 0.
 pub fn deal(players: PlayerCount, edit rng: random.Rng) -> List<Sheet> {
   claim result.size == 12
+  claim every i, sheet in result {
+    Int(sheet.letter) == 'A' + i and sheet.scribe == i % players and sheet.is_unopened()
+  }
 
   var targets = Target.all.flat_map(target => List.filled(copies_of_target(target), target))
   var effects = Effect.all.flat_map(effect => List.filled(copies_of_effect(effect), effect))

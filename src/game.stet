@@ -7,7 +7,7 @@ import ./page { PageId, Seat }
 import ./refusal { Refusal }
 import ./sheet { Sheet }
 import ./spell_rules
-import ./treasury { Treasury }
+import ./treasury { Treasure, Treasury }
 
 pub const max_turns = 36  // Two, three or four players can share these equally.
 
@@ -21,11 +21,33 @@ pub type Game {
   claim @book.sheets.size >= 2 and @book.sheets.size + @loose.size == 12
   claim 0 <= @turns_taken <= max_turns
 
+  // **No sheet is lost or copied.** Each of A to L is in the book or in a hand, once.
+  claim every i in 0..12 { copies_of(@book.sheets, i) + copies_of(@loose, i) == 1 }
+
+spec fn copies_of(sheets: [Sheet], i: Int) -> Int {
+  sheets.count(sheet => Int(sheet.letter) == 'A' + i)
+}
+
 // Each player's first sheet starts in the book. Seat 0 moves first.
 pub fn Game.new(players: PlayerCount, seed: u64) -> Game {
+  // **The deal.** The sheets go around the table, and every page starts as its scribe's secret.
+  claim result.book.sheets.size == players and result.fortunes.players == players
+  claim every i, sheet in result.book.sheets + result.loose {
+    sheet.scribe == i % players and sheet.is_unopened()
+  }
+
+  claim result.turns_taken == 0
+    and result.book.spent.is_empty()
+    and result.fortunes.warded.is_empty()
+  claim every treasure: Treasure { result.fortunes.treasury.holder(treasure) is none }
+
   var rng = random.new(seed)
   sheets = deck.deal(players, edit rng)
   fortunes = Fortunes(players, Treasury(edit rng))
+  prove every i in 0..12 { copies_of(sheets, i) == 1 } by {
+    count_differs_at(sheets, i, sheet => Int(sheet.letter) == 'A' + i, _ => false)
+  }
+
   Game { book: Book(copy sheets[..players]), loose: copy sheets[players..], fortunes, rng }
 }
 

@@ -11,6 +11,28 @@ pub type Sheet {
   pub readonly outside: Face,
   pub readonly inside: Face,
 }
+  // **Pages.** All four belong to this sheet and its scribe, and none is there twice.
+  claim is_face_of(@outside, @letter, @scribe) and is_face_of(@inside, @letter, @scribe)
+  claim (
+    @outside.right.id.number,
+    @inside.left.id.number,
+    @inside.right.id.number,
+    @outside.left.id.number,
+  ) is (1, 2, 3, 4) | (3, 4, 1, 2)
+
+spec fn is_face_of(face: Face, letter: Char, scribe: Seat) -> Bool {
+  face.left.id.sheet == letter
+    and face.right.id.sheet == letter
+    and face.left.scribe == scribe
+    and face.right.scribe == scribe
+}
+
+pub spec fn Sheet.is_unopened(self) -> Bool {
+  not (@outside.left.is_opened
+    or @outside.right.is_opened
+    or @inside.left.is_opened
+    or @inside.right.is_opened)
+}
 
 pub fn Sheet.new(
   letter: Char,
