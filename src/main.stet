@@ -6,7 +6,13 @@ import net
 import tasks
 import server/listener
 import ./lobby { Shared }
+import ./page
+import ./room
 import ./talk
+
+// **Secrets.** A page is read only to show a seat its own view, and opened only by a player's move.
+claim never uses page.Page.seen_by except [room.Room.show_view, room.Room.show_preview]
+claim never uses page.Page.open except [room.Room.play]
 
 data Options is cli.Cli {
   listen: net.Address,  // where players connect

@@ -38,26 +38,28 @@ fn Room.seat_of(self, client: ClientId) -> Seat {
 
 // ## Messages
 
-fn Room.to_each(self, text_for: fn(Seat) -> Text) -> List<Message> {
+fn Room.to_seats(self, text: Str, is_told: fn(Seat) -> Bool) -> List<Message> {
   var messages = List<Message>()
   for seat, player in @players {
-    if player.presence is :here(client) {
-      messages.push(Message { to: client, text: text_for(seat) })
+    if player.presence is :here(client) and is_told(seat) {
+      messages.push(Message { to: client, text })
     }
   }
 
   messages
 }
 
-fn Room.to_everyone(self, text: Str) -> List<Message> { @to_each(_ => text) }
+fn Room.to_everyone(self, text: Str) -> List<Message> { @to_seats(text, _ => true) }
 
 fn Room.prompt(self, game: Game, viewer: Seat) -> Text {
   if viewer == game.current_seat() {
     return "Your turn: insert SHEET DEPTH, refold SHEET or cast OPENING.\n"
   }
 
-  "Waiting for {@players[game.current_seat()].name}.\n"
+  @waiting_for(game.current_seat())
 }
+
+fn Room.waiting_for(self, mover: Seat) -> Text { "Waiting for {@players[mover].name}.\n" }
 
 fn Room.roll_call(self) -> Text {
   hint = if @players.size >= 2 {
@@ -72,6 +74,35 @@ fn Room.roll_call(self) -> Text {
 fn Room.view(self, viewer: Seat) -> Text {
   game = @game else return @roll_call()
   screen.board(game, @names(), viewer) + @prompt(game, viewer)
+}
+
+// ## Messages that show pages
+// Only these two may read a page, as main.stet claims. Each takes one seat, both to draw for and to
+// send to, so a caller that picks the wrong seat gives away nothing.
+
+fn Room.show_view(self, seat: Seat) -> List<Message> {
+  claim is_for_seat(result, self, seat)
+
+  :here(client) = @players[seat].presence else return []
+  [Message { to: client, text: @view(seat) }]
+}
+
+fn Room.show_preview(self, seat: Seat, move: Move) -> List<Message> {
+  claim if succeeds { is_for_seat(result, self, seat) }
+
+  game = @game else fail Refusal.no_game
+  :here(client) = @players[seat].presence else return []
+  [
+    Message {
+      to: client,
+      text: "If you did that:\n" + screen.pages(game.preview(seat, move), @names(), seat),
+    },
+  ]
+}
+
+spec fn is_for_seat(messages: [Message], room: Room, seat: Seat) -> Bool {
+  seat < room.players.size
+    and every message in messages { room.players[seat].presence == :here(message.to) }
 }
 
 // ## Coming and going
@@ -115,7 +146,7 @@ pub fn Room.rejoin(edit self, client: ClientId, key: Str) -> (List<Message>, Cli
 
   @players[seat].presence = :here(client)
   news = @to_everyone("{@players[seat].name} is back.\n")
-  (news + [Message { to: client, text: @view(seat) }], replaced)
+  (news + @show_view(seat), replaced)
 }
 
 // ## Playing
@@ -124,16 +155,11 @@ pub fn Room.act(edit self, client: ClientId, action: Action) -> List<Message> {
   seat = @seat_of(client)
   match action {
     :start => @start()
-    :look => [Message { to: client, text: @view(seat) }]
+    :look => @show_view(seat)
     :play(move) => @play(seat, move) + @begin_turn()
     :skip => @skip(seat) + @begin_turn()
-    :preview(move) => [Message { to: client, text: @preview(seat, move) }]
+    :preview(move) => @show_preview(seat, move)
   }
-}
-
-fn Room.preview(self, seat: Seat, move: Move) -> Text {
-  game = @game else fail Refusal.no_game
-  "If you did that:\n" + screen.pages(game.preview(seat, move), @names(), seat)
 }
 
 fn Room.start(edit self) -> List<Message> {
@@ -143,7 +169,9 @@ fn Room.start(edit self) -> List<Message> {
   rng.shuffle(edit @players)
   @game = Game(count, rng.next())
   @turn_began = Clock.monotonic()
-  @to_each(seat => "The candle is lit. The order of play is {@names().join(", ")}.\n{@view(seat)}")
+  var messages = @to_everyone("The candle is lit. The order of play is {@names().join(", ")}.\n")
+  for seat in 0..count { messages += @show_view(seat) }
+  messages
 }
 
 fn Room.play(edit self, seat: Seat, move: Move) -> List<Message> {
@@ -175,8 +203,7 @@ fn Room.begin_turn(edit self) -> List<Message> {
 
     mover = game.current_seat()
     if @players[mover].presence is not :gone {
-      return messages
-        + @to_each(seat => if seat == mover { @view(seat) } else { @prompt(game, seat) })
+      return messages + @show_view(mover) + @to_seats(@waiting_for(mover), seat => seat != mover)
     }
 
     messages += @play(mover, :pass) catch _ { panic("a player may pass on their turn") }
