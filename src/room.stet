@@ -1,4 +1,6 @@
 // One room, the players in it and their game. A method returns what each of them is to be told.
+part secrets
+
 import codec
 import random
 import sha256

@@ -41,40 +41,39 @@ fn sheet_label<Words>(page: Page<Words>, names: [Name]) -> Text {
   "{page.id.sheet} {names[page.scribe]}"
 }
 
+fn opening_row(book: Book, number: Int, names: [Name], viewer: Seat) -> List<Text> {
+  opening = book.opening(number)
+  [
+    "{number}",
+    sheet_label(opening.left, names),
+    left_words(opening.left, viewer),
+    "|",
+    right_words(opening.right, viewer),
+    sheet_label(opening.right, names),
+    if book.is_spent(number) { "spent" } else { "" },
+  ]
+}
+
 // Every page in reading order, with a row for each opening and each cover.
 pub fn pages(book: Book, names: [Name], viewer: Seat) -> Text {
   Face { left: back, right: front } = book.sheets[0].outside
-  var rows = List<List<Text>>()
-  rows.push(["", "", "(cover)", "|", right_words(front, viewer), sheet_label(front, names)])
-  for number in 1..=book.last_opening() {
-    opening = book.opening(number)
-    rows.push([
-      "{number}",
-      sheet_label(opening.left, names),
-      left_words(opening.left, viewer),
-      "|",
-      right_words(opening.right, viewer),
-      sheet_label(opening.right, names),
-      if book.is_spent(number) { "spent" } else { "" },
-    ])
-  }
-
+  var rows = List.filled_by(book.last_opening(), i => opening_row(book, i + 1, names, viewer))
+  rows.insert(0, ["", "", "(cover)", "|", right_words(front, viewer), sheet_label(front, names)])
   rows.push(["", sheet_label(back, names), left_words(back, viewer), "|", "(cover)"])
   nest = List.filled_by(book.sheets.size, depth => "{depth + 1}:{book.sheets[depth].letter}")
   "The book, from cover to center: {nest.join(" ")}\n" + columns(rows, [:right, :left, :right])
 }
 
-fn hand(loose: [Sheet], viewer: Seat) -> Text {
-  var rows = List<List<Text>>()
-  for sheet in loose {
-    if sheet.scribe != viewer { continue }
-    rows.push([
-      "{sheet.letter}",
-      "outside: {face_words(sheet.outside, viewer)}",
-      "inside: {face_words(sheet.inside, viewer)}",
-    ])
-  }
+fn hand_row(sheet: Sheet, viewer: Seat) -> List<Text> {
+  [
+    "{sheet.letter}",
+    "outside: {face_words(sheet.outside, viewer)}",
+    "inside: {face_words(sheet.inside, viewer)}",
+  ]
+}
 
+fn hand(loose: [Sheet], viewer: Seat) -> Text {
+  rows = loose.filter(sheet => sheet.scribe == viewer).map(sheet => hand_row(sheet, viewer))
   if rows.is_empty() { "Your hand is empty.\n" } else { "Your hand:\n" + columns(rows) }
 }
 

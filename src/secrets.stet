@@ -1,0 +1,113 @@
+// Proves that what a player is shown doesn't depend on the pages that they may not read. Nothing
+// calls this code. Each function does one thing in two games that differ only in such pages.
+part of room
+
+import ./book { Book }
+import ./page { Page }
+import ./sheet { Sheet }
+
+// This doesn't call `seen_by`, or a slip there would change the rule along with the code.
+spec fn pages_look_alike<Words: Copy + Equal>(
+  a: Page<Words>,
+  b: Page<Words>,
+  viewer: Seat,
+) -> Bool {
+  a.id == b.id
+    and a.scribe == b.scribe
+    and a.is_opened == b.is_opened
+    and if a.scribe == viewer or a.is_opened { a.written() == b.written() }
+}
+
+spec fn sheets_look_alike(a: [Sheet], b: [Sheet], viewer: Seat) -> Bool {
+  a.size == b.size and every i in 0..a.size {
+    pages_look_alike(a[i].outside.left, b[i].outside.left, viewer)
+      and pages_look_alike(a[i].outside.right, b[i].outside.right, viewer)
+      and pages_look_alike(a[i].inside.left, b[i].inside.left, viewer)
+      and pages_look_alike(a[i].inside.right, b[i].inside.right, viewer)
+  }
+}
+
+spec fn books_look_alike(a: Book, b: Book, viewer: Seat) -> Bool {
+  sheets_look_alike(a.sheets, b.sheets, viewer) and a.spent == b.spent
+}
+
+spec fn games_look_alike(a: Game, b: Game, viewer: Seat) -> Bool {
+  books_look_alike(a.book, b.book, viewer)
+    and sheets_look_alike(a.loose, b.loose, viewer)
+    and identical(a.fortunes, b.fortunes)
+    and a.turns_taken == b.turns_taken
+}
+
+proof fn own_sheets_are_the_same(a: [Sheet], b: [Sheet], viewer: Seat) {
+  require sheets_look_alike(a, b, viewer)
+
+  claim identical(
+    a.filter(sheet => sheet.scribe == viewer),
+    b.filter(sheet => sheet.scribe == viewer),
+  )
+
+  if a.size > 0 {
+    own_sheets_are_the_same(a[..a.size - 1], b[..b.size - 1], viewer)
+  }
+}
+
+// The prover compares two runs of `pages` only where code makes both, so this isn't a lemma.
+fn are_drawn_alike(a: Book, b: Book, names: [Name], viewer: Seat) -> Bool {
+  proved require books_look_alike(a, b, viewer)
+
+  claim result
+
+  screen.pages(a, names, viewer) == screen.pages(b, names, viewer)
+}
+
+proof fn searches_agree(a: Game, b: Game, viewer: Seat, letter: Char, seat: Seat) {
+  require games_look_alike(a, b, viewer)
+
+  claim a.book.sheets.find_where(sheet => sheet.letter == letter)
+    == b.book.sheets.find_where(sheet => sheet.letter == letter)
+  claim a.loose.find_where(sheet => sheet.letter == letter and sheet.scribe == seat)
+    == b.loose.find_where(sheet => sheet.letter == letter and sheet.scribe == seat)
+}
+
+type Reply<T> = accepted(T) | refused(Refusal)
+
+fn reply_of<T>(attempt: fn() -> T fails Refusal) -> Reply<T> {
+  :accepted(attempt() catch refusal { return :refused(refusal) })
+}
+
+// The board and the hand, as sent at the start, on a player's turn, and for a look or a rejoin.
+pub fn view_keeps_secrets(room: Room, other: Game, viewer: Seat) -> Bool {
+  proved require room.game is some(game) and games_look_alike(game, other, viewer)
+
+  claim result
+
+  game = room.game else return true
+  if not are_drawn_alike(game.book, other.book, room.names(), viewer) { return false }
+  proof own_sheets_are_the_same(game.loose, other.loose, viewer)
+  room.show_view(viewer) == Room { ..room, game: other }.show_view(viewer)
+}
+
+// The reply to `try`, or the reason for refusing it.
+pub fn preview_keeps_secrets(room: Room, other: Game, viewer: Seat, move: Move) -> Bool
+    fails nothing {
+  proved require room.game is some(game) and games_look_alike(game, other, viewer)
+
+  claim result
+
+  game = room.game else return true
+  if move is :insert(letter, _) | :refold(letter) {
+    proof searches_agree(game, other, viewer, letter, viewer)
+  }
+
+  first = reply_of(() => game.preview(viewer, move))
+  second = reply_of(() => other.preview(viewer, move))
+  if first is :accepted(a) and second is :accepted(b) {
+    prove books_look_alike(a, b, viewer)
+    if not are_drawn_alike(a, b, room.names(), viewer) { return false }
+  } else {
+    prove first == second
+  }
+
+  twin = Room { ..room, game: other }
+  reply_of(() => room.show_preview(viewer, move)) == reply_of(() => twin.show_preview(viewer, move))
+}
