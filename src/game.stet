@@ -51,6 +51,8 @@ pub fn Game.new(players: PlayerCount, seed: u64) -> Game {
   Game { book: Book(copy sheets[..players]), loose: copy sheets[players..], fortunes, rng }
 }
 
+pub spec fn Game.has_same_luck(self, other: Game) -> Bool { identical(@rng, other.rng) }
+
 pub fn Game.current_seat(self) -> Seat { @turns_taken % @fortunes.players }
 
 pub fn Game.is_over(self) -> Bool {

@@ -111,3 +111,50 @@ pub fn preview_keeps_secrets(room: Room, other: Game, viewer: Seat, move: Move) 
   twin = Room { ..room, game: other }
   reply_of(() => room.show_preview(viewer, move)) == reply_of(() => twin.show_preview(viewer, move))
 }
+
+// Anyone's move gets the same refusal in both games, or else the same report, apart from what the
+// two pages of a cast say. What's in that report is all that everyone is told of it.
+pub fn move_keeps_secrets(
+  take a: Game,
+  take b: Game,
+  viewer: Seat,
+  mover: Seat,
+  move: Move,
+) -> ProofOnly<Bool> fails nothing {
+  proved require games_look_alike(a, b, viewer) and a.has_same_luck(b)
+
+  claim result
+
+  if move is :insert(letter, _) | :refold(letter) {
+    proof searches_agree(a, b, viewer, letter, mover)
+  }
+
+  spec sheets = a.book.sheets
+  spec others = b.book.sheets
+  prove every i in 0..sheets.size { sheets[i].letter == others[i].letter }
+  first = reply_of(() => a.play(mover, move))
+  second = reply_of(() => b.play(mover, move))
+  if first is :accepted(:cast(one))
+      and second is :accepted(:cast(another))
+      and one.spell != another.spell {
+    return proof_only(true)
+  }
+
+  prove (first is :refused(_)) == (second is :refused(_))
+  prove if first is :refused(_) { first == second }
+  prove if move is not :cast(_) { first == second }
+  if first is :accepted(:cast(one)) and second is :accepted(:cast(another)) {
+    prove one.opening == another.opening
+    prove one.hits == another.hits
+    prove (one.fright is none) == (another.fright is none)
+    prove if one.fright is some(x) and another.fright is some(y) {
+      x.from == y.from and x.to == y.to
+    }
+
+    prove if one.fright is some(x) { x.letter == sheets[x.from].letter }
+    prove if another.fright is some(y) { y.letter == others[y.from].letter }
+    prove one.fright == another.fright
+  }
+
+  proof_only(first == second)
+}
