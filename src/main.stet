@@ -5,6 +5,7 @@ import cli
 import net
 import tasks
 import server/listener
+import ./game
 import ./lobby { Shared }
 import ./page
 import ./room
@@ -13,6 +14,10 @@ import ./talk
 // **Secrets.** A page is read only to show a seat its own view, and opened only by a player's move.
 claim never uses page.Page.seen_by except [room.Room.show_view, room.Room.show_preview]
 claim never uses page.Page.open except [room.Room.play]
+
+// **Turns.** These two have claims about whose move they make, and there's no other way to make
+// one.
+claim never uses game.Game.play except [room.Room.act, room.Room.leave]
 
 data Options is cli.Cli {
   listen: net.Address,  // where players connect

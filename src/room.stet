@@ -23,6 +23,8 @@ data Player { name: Name, key: Text, presence: Presence }
 
 // A player's position in the list is their seat in the game.
 pub type Room { name: Name, players: List<Player>, game: Game?, turn_began: MonotonicTime }
+  claim @players.size <= 4
+  claim if @game is some(game) { @players.size == game.fortunes.players }
 
 pub fn Room.new(name: Name) -> Room {
   Room { name, players: [], game: none, turn_began: Clock.monotonic() }
@@ -37,6 +39,8 @@ fn Room.names(self) -> List<Name> { @players.map(player => player.name) }
 fn Room.seat_of(self, client: ClientId) -> Seat {
   @players.find_where(player => player.presence == :here(client)) else panic("the client is seated")
 }
+
+spec fn Room.presence_at(self, seat: Seat) -> Presence? { @players.get(seat)?.presence }
 
 // ## Messages
 
@@ -110,6 +114,8 @@ spec fn is_for_seat(messages: [Message], room: Room, seat: Seat) -> Bool {
 // ## Coming and going
 
 pub fn Room.join(edit self, client: ClientId, name: Name) -> List<Message> {
+  claim if old @game is not none { fails and identical(self, old self) }
+
   if @game is not none { fail Refusal.game_under_way }
   if @players.any(player => player.name == name) { fail Refusal.name_taken }
   if @players.size >= max_players { fail Refusal.room_full }
@@ -120,6 +126,12 @@ pub fn Room.join(edit self, client: ClientId, name: Name) -> List<Message> {
 }
 
 pub fn Room.leave(edit self, client: ClientId) -> List<Message> {
+  claim before Game.play(_, seat, move) {
+    move is :pass
+      and (old self).presence_at(seat) is some(presence)
+      and (presence is :gone or presence == :here(client))
+  }
+
   seat = @seat_of(client)
   @players[seat].presence = :gone
   farewell = @to_everyone("{@players[seat].name} has left.\n")
@@ -128,6 +140,8 @@ pub fn Room.leave(edit self, client: ClientId) -> List<Message> {
 }
 
 pub fn Room.disconnect(edit self, client: ClientId) -> List<Message> {
+  claim identical(@game, old @game)
+
   if @game is none { return @leave(client) }
   edit player = @players[@seat_of(client)]
   player.presence = :away(Clock.monotonic())
@@ -138,6 +152,16 @@ pub fn Room.disconnect(edit self, client: ClientId) -> List<Message> {
 // The server may not have noticed yet that the player's old connection is dead. So this also
 // returns the client that it took the seat from, if there was one.
 pub fn Room.rejoin(edit self, client: ClientId, key: Str) -> (List<Message>, ClientId?) {
+  // **Keys.** A seat changes hands only for its own key, and never once its player has gone.
+  claim identical(@game, old @game) and @players.size == old @players.size
+  claim every seat, player in old @players {
+    @players[seat] == player
+      or (succeeds
+        and player.key == key
+        and player.presence is not :gone
+        and @players[seat] == Player { ..player, presence: :here(client) })
+  }
+
   seat = @players.find_where(player => sha256.constant_time_eq(player.key, key))
     else fail Refusal.wrong_key
   replaced: ClientId? = match @players[seat].presence {
@@ -154,6 +178,17 @@ pub fn Room.rejoin(edit self, client: ClientId, key: Str) -> (List<Message>, Cli
 // ## Playing
 
 pub fn Room.act(edit self, client: ClientId, action: Action) -> List<Message> {
+  // **Nobody moves for me.** A seat's move is the one that its own connection asked for, or else a
+  // pass for a player who has gone or is being skipped.
+  claim before Game.play(_, mover, played) {
+    presence = (old self).presence_at(mover)
+    (action == :play(played) and presence == :here(client))
+      or (played is :pass and (presence == :gone or action is :skip))
+  }
+
+  // Being refused, looking and trying a move cost nothing, not even time.
+  claim if fails or action is :look | :preview(_) { identical(self, old self) }
+
   seat = @seat_of(client)
   match action {
     :start => @start()
@@ -185,6 +220,14 @@ fn Room.play(edit self, seat: Seat, move: Move) -> List<Message> {
 
 // The time that a player has been away counts too, so the others don't wait anew in each round.
 fn Room.skip(edit self, asker: Seat) -> List<Message> {
+  // **Patience.** A player is skipped only once their turn, or their absence, has lasted 3 minutes.
+  claim before Game.play(_, skipped, _) {
+    any Clock.monotonic returned now {
+      now - old @turn_began >= 3m
+        or ((old self).presence_at(skipped) is some(:away(since)) and now - since >= 3m)
+    }
+  }
+
   mover = @game?.current_seat() else fail Refusal.no_game
   if mover == asker { fail Refusal.own_turn }
   missed_since = match @players[mover].presence {
@@ -200,6 +243,8 @@ fn Room.skip(edit self, asker: Seat) -> List<Message> {
 fn Room.begin_turn(edit self) -> List<Message> {
   var messages = List<Message>()
   loop {
+    invariant identical(@players, old @players)
+
     game = @game else panic("a game is being played")
     if game.is_over() { return messages + @finish(game.fortunes) }
 
