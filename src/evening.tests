@@ -76,6 +76,7 @@ fn Evening.check_step(edit self, who: Int, step: Step, edit rng: random.Rng) {
   before = copy self
   sent = @take_step(who, step)
   @take_notes(before, who, step, sent[who])
+  if step is :play(move) { @check_report(before, who, move, sent) }
   for viewer, guest in @guests {
     text = sent[viewer]
     expect @guests.all(other => other == guest or other.key == "" or not text.contains(other.key))
@@ -115,6 +116,27 @@ fn Evening.take_notes(edit self, before: Evening, who: Int, step: Step, reply: S
   if step is :play(:cast(number)) and reply.contains("opens the book") {
     opening = (before.game() else panic("a cast needs a game")).book.opening(number)
     @opened.extend([opening.left.id, opening.right.id])
+  }
+}
+
+// A move that the game allows is accepted, and everyone at the table is told of it and of any win.
+fn Evening.check_report(self, before: Evening, who: Int, move: Move, sent: [Text]) {
+  var game = before.game() else return
+  if not @guests[who].is_seated {
+    expect sent[who].starts_with("! ")
+    return
+  }
+
+  seat = @order.find(@guests[who].name) else panic("a seated guest is playing")
+  event = game.play(seat, move) catch _ {
+    expect sent[who].starts_with("! ")
+    return
+  }
+
+  for viewer, guest in @guests {
+    if not guest.is_seated { continue }
+    expect sent[viewer].starts_with(screen.narration(event, @order, seat))
+    expect sent[viewer].contains(screen.ending(game.fortunes, @order)) == (@game() is none)
   }
 }
 

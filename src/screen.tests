@@ -1,6 +1,6 @@
 import random
 import ./game { game_of, rewritten }
-import ./magic { PlayerCount }
+import ./magic { Outcome, PlayerCount }
 import ./page { PageId }
 import ./paper { random_move }
 import ./treasury { holding }
@@ -46,9 +46,31 @@ test "a strong spell is told with its results and the book's fright" {
     """
 }
 
-expect hit_words(Hit { seat: 1, outcome: :robbed(:egg) }, two, 0)
-  == "ann takes the Ember Egg (5) from bob."
+// Ann casts, and bob is hit.
+fn told_of(outcome: Outcome) -> Text { hit_words(Hit { seat: 1, outcome }, two, 0) }
 
+test told_of {
+  :gained(:egg)  => "bob receives the Ember Egg (5)."
+  :dropped(:egg) => "bob loses the Ember Egg (5) to the hoard."
+  :robbed(:egg)  => "ann takes the Ember Egg (5) from bob."
+  :warded        => "A ward shimmers around bob."
+  :ward_broke    => "bob's ward takes the blow, and shatters."
+  :untouched     => "The spell fizzles on bob."
+}
+
+test "the standings say who is warded" {
+  var fortunes = Fortunes(2, holding([]))
+  _ = fortunes.resolve(Spell { target: :next, effect: :ward, scribe: 0 }, 0)
+  expect standings(fortunes, two).lines() == ["  ann           0", "  bob (warded)  0"]
+}
+
+test "a hand shows each face's own pages" {
+  expect hand([Sheet('C', 0, (:next, :ward), (:leader, :curse))], 0)
+    == "Your hand:\n  C  outside: next* | ward*  inside: leader* | CURSE*\n"
+}
+
+expect ending(Fortunes(2, holding([])), two).contains("The candle is out")
+expect ending(Fortunes(2, holding([copy Treasure.all])), two).contains("The hoard is empty")
 expect ending(Fortunes(2, holding([[:egg], [:moth, :ladder]])), two).ends_with("\nbob wins!\n")
 
 expect ending(Fortunes(3, holding([[:egg], [], [:pearl]])), four[..3])

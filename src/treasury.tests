@@ -14,6 +14,13 @@ expect holding([[:thimble, :egg], [:moth]]).score(0) == 6
 expect holding([[:thimble, :moth, :ladder]]).score(0) == 8
 expect holding([[:thimble, :moth, :ladder, :mirror, :comb, :key]]).score(0) == 20
 
+test "each charm has the treasures that are named for it, worth 1, 2, 3 and 5" {
+  charm = each(Charm.all)
+  treasures = Treasure.all.filter(treasure => treasure.charm == charm)
+  expect treasures.map(treasure => Int(treasure.worth)) == [1, 2, 3, 5]
+  expect treasures.all(treasure => treasure.title.lower_ascii().starts_with("{charm.name} "))
+}
+
 test "a treasure that's put back is the next to be awarded" {
   var treasury = holding([[:moth], []])
   treasury.put_back(:moth)
