@@ -71,3 +71,6 @@ expect parse("cast 12") == :act(:play(:cast(12)))
 expect parse("insert cd 1") fails :move_usage
 expect parse("cast -1") fails :move_usage
 expect parse("cast 99999999999999999999") fails :move_usage
+expect parse("rejoin den") fails :rejoin_usage
+expect parse("try look") fails :preview_usage
+expect parse("pass") fails :unknown_command

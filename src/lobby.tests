@@ -29,14 +29,14 @@ pub fn set_game_of_room(edit lobby: Lobby, room_name: Name, take game: Game) {
 
 test "the oldest deserted game makes way when there are too many" {
   var lobby = Lobby {}, tx = Tx.for_test()
-  for i in 0..=max_deserted_rooms {
+  for i in 0..=1000 {
     clients = [lobby.connect(), lobby.connect()]
     for seat, client in clients { lobby.type_line(edit tx, client, "join r{i} p{seat}") }
     lobby.type_line(edit tx, clients[0], "start")
     for client in clients { lobby.disconnect(edit tx, client) }
   }
 
-  expect lobby.rooms.size() == max_deserted_rooms and lobby.clients.is_empty()
+  expect lobby.rooms.size() == 1000 and lobby.clients.is_empty()
   expect not lobby.rooms.has("r0") and lobby.rooms.has("r1")
 }
 
@@ -53,7 +53,15 @@ test "a client that stops reading is dropped, without holding up the room" {
 
   outbox = lobby.take_output(slow)
   expect outbox.is_last and outbox.text.ends_with("\nYou fell too far behind.\n")
-  expect outbox.text.size < max_outbox_size + 100
+  expect 65_536 - 100 < outbox.text.size < 65_536 + 100
+}
+
+test "a line that arrives after the server has decided to hang up does nothing" {
+  var lobby = Lobby {}
+  client = lobby.connect()
+  enter_line(edit lobby, client, "rejoin den 1234")
+  enter_line(edit lobby, client, "join den eve")
+  expect lobby.rooms.is_empty()
 }
 
 // Four people in two rooms type whatever they like, and their connections come and go.

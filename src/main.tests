@@ -280,6 +280,60 @@ test "a player who has been away for three minutes can be skipped in every round
   })
 }
 
+test "the first player gets three minutes, however long the room waited to start" with scenarios {
+  with_server(() => {
+    gather("den", ["ann"])
+    wait(10m)
+    _ = send("bob", "join den bob\nstart\n")
+    replies = send("ann", "skip\n") + send("bob", "skip\n")
+    expect replies.count("! Give them time.") == 1 and replies.count("! It's your own turn.") == 1
+  })
+}
+
+test "dropping the connection doesn't buy a slow player more time" with scenarios {
+  with_server(() => {
+    [first, second] = start_game("den", ["ann", "bob"]) else panic("two players")
+    wait(2m)
+    close(first)
+    wait(1m)
+    expect send(second, "skip\n").contains("{first}'s turn is skipped.")
+  })
+}
+
+test "those who left or were cut off have no seat in the next game" with scenarios {
+  with_server(() => {
+    [first, second, third] = start_game("den", ["ann", "bob", "cy"]) else panic("three players")
+    _ = send(third, "leave\n")
+    for turn in 0..23 {
+      _ = send(if turn % 2 == 0 { first } else { second }, "refold a\n")
+    }
+
+    close(first)
+    expect send(second, "refold a\n").ends_with("Type start to play again.\n")
+    expect send(second, "look\n") == "Here: {second}. A game needs 2 to 4.\n"
+  })
+}
+
+test "a line may have 256 bytes, and no more" with scenarios {
+  with_server(() => {
+    gather("den", ["ann"])
+    expect send("ann", "look".pad_end(256) + "\n").starts_with("Here: ann.")
+    reply = write_bytes("ann", "look".pad_end(257) + "\n", 1s)
+    expect reply.bytes() == "That line is too long.\n" and reply.is_closed()
+  })
+}
+
+test "a client that stops for a minute partway through a line is disconnected" with scenarios {
+  with_server(() => {
+    gather("den", ["ann", "bob"])
+    expect send("bob", "loo") == ""
+    wait(50s)
+    expect receive("ann") == ""
+    wait(10s)
+    expect receive("ann") == "bob has left.\n"
+  })
+}
+
 test "a client is disconnected for a huge line or a long silence" with scenarios {
   with_server(() => {
     gather("den", ["ann", "bob"])
