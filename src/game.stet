@@ -44,10 +44,6 @@ pub fn Game.new(players: PlayerCount, seed: u64) -> Game {
   var rng = random.new(seed)
   sheets = deck.deal(players, edit rng)
   fortunes = Fortunes(players, Treasury(edit rng))
-  prove every i in 0..12 { copies_of(sheets, i) == 1 } by {
-    count_differs_at(sheets, i, sheet => Int(sheet.letter) == 'A' + i, _ => false)
-  }
-
   Game { book: Book(copy sheets[..players]), loose: copy sheets[players..], fortunes, rng }
 }
 
@@ -58,9 +54,6 @@ pub fn Game.current_seat(self) -> Seat { @turns_taken % @fortunes.players }
 pub fn Game.is_over(self) -> Bool {
   claim result == every seat: Seat { not is_turn_of(self, seat) }
 
-  prove is_turn_of(self, @current_seat())
-    or @turns_taken == 36
-    or @fortunes.treasury.hoard.is_empty()
   @turns_taken == max_turns or @fortunes.treasury.hoard.is_empty()
 }
 

@@ -97,7 +97,6 @@ pub fn Fortunes.resolve(edit self, spell: Spell, caster: Seat) -> List<Hit> {
     invariant @treasury.hoard == rules.hoard_after(hoard, spell.effect, hits)
 
     spec earlier = hits
-    spec before = self
     prove is_unchanged(old self, self, seat)
     more = @affect(spell.effect, caster, seat).map(outcome => Hit { seat, outcome })
     prove every i, hit in more {

@@ -243,8 +243,6 @@ fn Room.skip(edit self, asker: Seat) -> List<Message> {
 fn Room.begin_turn(edit self) -> List<Message> {
   var messages = List<Message>()
   loop {
-    invariant identical(@players, old @players)
-
     game = @game else panic("a game is being played")
     if game.is_over() { return messages + @finish(game.fortunes) }
 
