@@ -140,7 +140,13 @@ pub fn Room.leave(edit self, client: ClientId) -> List<Message> {
 }
 
 pub fn Room.disconnect(edit self, client: ClientId) -> List<Message> {
+  // Losing a connection costs a player neither their seat nor their turn.
   claim identical(@game, old @game)
+  claim if @game is not none {
+    any seat, player in old @players {
+      player.presence == :here(client) and @presence_at(seat) is some(:away(_))
+    }
+  }
 
   if @game is none { return @leave(client) }
   edit player = @players[@seat_of(client)]
@@ -160,6 +166,14 @@ pub fn Room.rejoin(edit self, client: ClientId, key: Str) -> (List<Message>, Cli
         and player.key == key
         and player.presence is not :gone
         and @players[seat] == Player { ..player, presence: :here(client) })
+  }
+
+  // The right key always works. The first match counts, should two keys ever be equal.
+  claim if (old @players).find_where(player => player.key == key) is some(owner)
+      and (old @players)[owner].presence is not :gone {
+    succeeds and @players[owner].presence == :here(client)
+  } else {
+    fails
   }
 
   seat = @players.find_where(player => sha256.constant_time_eq(player.key, key))

@@ -112,8 +112,8 @@ pub fn preview_keeps_secrets(room: Room, other: Game, viewer: Seat, move: Move) 
   reply_of(() => room.show_preview(viewer, move)) == reply_of(() => twin.show_preview(viewer, move))
 }
 
-// Anyone's move gets the same refusal in both games, or else the same report, apart from what the
-// two pages of a cast say. What's in that report is all that everyone is told of it.
+// Anyone's move gets the same refusal in both games, or else the same report, unless it casts two
+// pages that read differently in each.
 pub fn move_keeps_secrets(
   take a: Game,
   take b: Game,

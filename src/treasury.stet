@@ -43,6 +43,8 @@ pub fn Treasury.new(edit rng: random.Rng) -> Treasury {
 pub fn Treasury.holder(self, treasure: Treasure) -> Seat? { @holders.get(treasure) }
 
 pub fn Treasury.held_by(self, seat: Seat) -> List<Treasure> {
+  claim every treasure: Treasure { result.has(treasure) == (@holder(treasure) == seat) }
+
   // They're in the table's order, which settles ties.
   claim every i, earlier in result {
     every later in result[i..] { Int(earlier) <= Int(later) }
