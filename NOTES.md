@@ -16,6 +16,8 @@ SPEC.md is a short brief, so the spells, the treasures and the end of the game a
 5. A strong spell always frightens the book into moving one sheet, and nothing else does.
 6. Every treasure is in exactly one place, and only a spell moves it.
 7. Nobody moves out of turn or for me, a refused move costs me nothing, and the game ends.
+8. Every game is dealt afresh, and only I am told the key to my seat.
+9. A spell does just what its pages say, and what we're told of it is what happened.
 
 ## Other rules that a player would notice
 - The order of play is drawn at each start. A tie for the highest score is a shared win.

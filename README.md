@@ -47,15 +47,35 @@ Any target can meet any effect. Those in capitals are strong, and frighten the b
 The game ends after 36 turns, or when the hoard's 16 treasures are gone. A player scores each treasure's worth, and 2 more for each pair that shares a charm (Moon, Ember, Tide or Thorn). The highest score wins.
 
 ## What's proved
+The proofs are about games and rooms, and about calls that don't panic. Reading a typed line, finding its room and delivering messages to connections are only tested.
+
+**The book**
+- Each of the twelve sheets is always in the book or in a hand, once, with its own four pages. They're dealt around the table, unopened.
 - The two pages of each opening are neighbors in the order that you'd read real nested sheets.
 - An insert moves one whole sheet from the player's own hand into the book, and a refold turns one whole sheet inside out. Neither does anything else to any sheet.
 - A cast's spell is what the two facing pages say, and it opens those two and no others. Then one whole sheet changes its depth if the spell is strong, and none does if it isn't.
-- A page gives its words to a viewer exactly when they contributed it or it has been opened. That each connection is sent only its own player's view is only tested.
-- Each treasure is always in the hoard, once, or with one player. No move but a cast shifts one, and a spell takes none from a player who isn't among its targets. Working out the targets is only tested.
-- A move is accepted only from the seat whose turn it is, and uses up one of at most 36 turns. A refused move changes nothing. That every fair move is accepted is only tested, as is matching a connection to its seat.
+
+**Spells** (src/spell_rules.stet)
+- Each treasure is always in the hoard, once, or with one player. No move but a cast shifts one.
+- A spell hits exactly the players that the table above names, in the order of play from the caster, and does to each what its effect says: which treasures move, how many, where to, and when a ward saves one.
+- A treasure comes to a player only as a gift or bounty that names them, or as their own filch or plunder. A spell takes none from a bystander or a warded player, and never two from anyone.
+- The report of a move says what happened, and no treasure or ward changes without being in it. Putting a report into words, and sending it to everyone, are only tested.
+- A score is the worth of a player's treasures and 2 for each pair. Each treasure's worth and charm, and announcing the winner, are only tested.
+
+**Secrets** (src/secrets.stet)
+- A page gives its words to a viewer exactly when they contributed it or it has been opened.
+- Changing the pages that a player may not read changes nothing in the board and hand that they're shown, or in the reply to their `try`, even if it's a refusal. A room addresses those only to that player's connection, and nothing else in the program asks a page for its words, except a cast.
+- Nor does it change whether anyone's move is refused, or why, or the move's report, unless the changed pages are the ones cast.
+- That the room's other messages don't depend on secret pages in some other way is only tested. Nothing checks how long a reply takes.
+
+**Turns**
+- A move is accepted exactly when it's that seat's turn, the game isn't over and the move is possible, which a second cast of the same two pages never is. It uses up one of at most 36 turns. A refused move, a `look` and a `try` change nothing in the room.
+- A room makes a seat's move only when that seat's connection asks for it, and otherwise only passes for a player who has left or is skipped. A skip needs three minutes since the turn began or the player was cut off. Noting those two times is only tested.
+- A player who is cut off during a game keeps their seat. `rejoin` gives it back for their key, unless they've left, and for no other key.
 
 ## What's only tested
 - Whole random games agree with a model that handles a row of paper pages, in which moves are allowed, the order of the pages and who can read each.
-- Rewriting the other players' unopened pages changes no board, report or refusal that a player gets in a whole game.
-- The deal, each target and effect, the scores and the wording.
-- Rooms, keys, skipping, timeouts and players who act at the same moment, on a simulated network, and 50 games at once on a real one.
+- Over whole games with moves out of turn, previews, skips and rejoins, each connection is sent its own player's view, and no other player's key. Each step is taken again with the recipient's hidden pages rewritten, and has to send them the same text (src/evening.tests).
+- Every deal has the whole deck, any page or treasure can be anywhere, and each order of play is about equally likely. No two of 2,000 rooms get the same deal or key. A game's deal and frights come from a fresh 64-bit seed, by a generator that isn't cryptographic, and nothing checks how hard that is to work out.
+- The wording, and that a game goes on to its end when players leave.
+- Rooms, timeouts, limits and players who act at the same moment, on a simulated network, and 50 games at once on a real one.
