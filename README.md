@@ -64,7 +64,7 @@ The proofs are about games and rooms, and about calls that don't panic. Reading 
 
 **Secrets** (src/secrets.stet)
 - A page gives its words to a viewer exactly when they contributed it or it has been opened.
-- Changing the pages that a player may not read changes nothing in the board and hand that they're shown, or in the reply to their `try`, even if it's a refusal. A room addresses those only to that player's connection, and nothing else in the program asks a page for its words, except a cast.
+- Changing the pages that a player may not read changes nothing in the board and hand that they're shown, or in the reply to their `try`, even if it's a refusal. The two methods that draw those address them only to that player's connection, and nothing else in the program asks a page for its words, except a cast.
 - Nor does it change whether anyone's move is refused, or why, or the move's report, unless the changed pages are the ones cast.
 - That the room's other messages don't depend on secret pages in some other way is only tested. Nothing checks how long a reply takes.
 
