@@ -74,7 +74,9 @@ fn between(text: Str, start: Str, end: Str) -> Text? {
 // Takes a step, and checks what everyone is sent.
 fn Evening.check_step(edit self, who: Int, step: Step, edit rng: random.Rng) {
   before = copy self
+  earlier_draws = Random.bytes.calls.size
   sent = @take_step(who, step)
+  draws = Random.bytes.calls[earlier_draws..].filter_map(call => call.result)
   @take_notes(before, who, step, sent[who])
   if step is :play(move) { @check_report(before, who, move, sent) }
   for viewer, guest in @guests {
@@ -85,7 +87,8 @@ fn Evening.check_step(edit self, who: Int, step: Step, edit rng: random.Rng) {
 
     @check_view(guest, text, if viewer == who { step } else { none })
 
-    // Take the step again, with other words on every page that this guest shouldn't know.
+    // Take the step again, with the same random bytes for any new key, but with other words on
+    // every page that this guest shouldn't know.
     game = before.game() else continue
     var twin = copy before
     secrets = @secrets_from(guest, game)
@@ -94,6 +97,7 @@ fn Evening.check_step(edit self, who: Int, step: Step, edit rng: random.Rng) {
       "den",
       rewritten(game, rng.between(1, 5), id => secrets.has(id)),
     )
+    for bytes in draws { Random.bytes.answer_next(bytes) }
     expect twin.take_step(who, step)[viewer] == text
   }
 }
@@ -233,4 +237,17 @@ test "over a whole game, each connection is sent its own view and nobody's secre
     steps += 1
     expect steps < 2000
   }
+}
+
+test "joining a room whose deserted game has expired gives away nothing of that game" {
+  var evening = Evening(), rng = random.new(0)
+  for who in 0..2 {
+    evening.check_step(who, :say("join den {names[who]}"), edit rng)
+  }
+
+  evening.check_step(0, :say("start"), edit rng)
+  for who in 0..2 { evening.check_step(who, :lose_connection, edit rng) }
+  _ = tasks.sleep(10m)
+  evening.check_step(1, :say("join den bob"), edit rng)
+  expect evening.game() is none and evening.guests[1].is_seated
 }
