@@ -113,6 +113,15 @@ spec fn is_for_seat(messages: [Message], room: Room, seat: Seat) -> Bool {
 
 // ## Coming and going
 
+// Everyone has the same seat, name and key, and only this client's player has come or gone.
+spec fn keeps_seats(before: [Player], after: [Player], client: ClientId) -> Bool {
+  after.size == before.size and every seat, player in before {
+    after[seat].name == player.name
+      and after[seat].key == player.key
+      and (after[seat].presence == player.presence or player.presence == :here(client))
+  }
+}
+
 pub fn Room.join(edit self, client: ClientId, name: Name) -> List<Message> {
   claim if old @game is not none { fails and identical(self, old self) }
 
@@ -132,6 +141,8 @@ pub fn Room.leave(edit self, client: ClientId) -> List<Message> {
       and (presence is :gone or presence == :here(client))
   }
 
+  claim if @game is not none { keeps_seats(old @players, @players, client) }
+
   seat = @seat_of(client)
   @players[seat].presence = :gone
   farewell = @to_everyone("{@players[seat].name} has left.\n")
@@ -142,6 +153,7 @@ pub fn Room.leave(edit self, client: ClientId) -> List<Message> {
 pub fn Room.disconnect(edit self, client: ClientId) -> List<Message> {
   // Losing a connection costs a player neither their seat nor their turn.
   claim identical(@game, old @game)
+  claim if @game is not none { keeps_seats(old @players, @players, client) }
   claim if @game is not none {
     any seat, player in old @players {
       player.presence == :here(client) and @presence_at(seat) is some(:away(_))
@@ -199,6 +211,9 @@ pub fn Room.act(edit self, client: ClientId, action: Action) -> List<Message> {
     (action == :play(played) and presence == :here(client))
       or (played is :pass and (presence == :gone or action is :skip))
   }
+
+  // **Seats.** While a game goes on, no move or skip costs anyone their seat or their key.
+  claim if old @game is not none and @game is not none { @players == old @players }
 
   // Being refused, looking and trying a move cost nothing, not even time.
   claim if fails or action is :look | :preview(_) { identical(self, old self) }
