@@ -205,11 +205,12 @@ pub fn Room.rejoin(edit self, client: ClientId, key: Str) -> (List<Message>, Cli
 
 pub fn Room.act(edit self, client: ClientId, action: Action) -> List<Message> {
   // **Nobody moves for me.** A seat's move is the one that its own connection asked for, or else a
-  // pass for a player who has gone or is being skipped.
+  // pass for a player who has gone, or who is skipped for holding up the game.
   claim before Game.play(_, mover, played) {
     presence = (old self).presence_at(mover)
     (action == :play(played) and presence == :here(client))
-      or (played is :pass and (presence == :gone or action is :skip))
+      or (played is :pass and presence == :gone)
+      or (played is :pass and action is :skip and has_held_up(old self, mover))
   }
 
   // **Seats.** While a game goes on, no move or skip costs anyone their seat or their key.
@@ -226,6 +227,15 @@ pub fn Room.act(edit self, client: ClientId, action: Action) -> List<Message> {
     :skip => @skip(seat) + @begin_turn()
     :preview(move) => @show_preview(seat, move)
   }
+}
+
+// **Patience.** It's this seat's turn, and that turn or the player's absence has lasted 3 minutes.
+spec fn has_held_up(room: Room, seat: Seat) -> Bool {
+  room.game?.current_seat() == seat
+    and any Clock.monotonic returned now {
+      now - room.turn_began >= 3m
+        or (room.presence_at(seat) is some(:away(since)) and now - since >= 3m)
+    }
 }
 
 fn Room.start(edit self) -> List<Message> {
@@ -249,14 +259,6 @@ fn Room.play(edit self, seat: Seat, move: Move) -> List<Message> {
 
 // The time that a player has been away counts too, so the others don't wait anew in each round.
 fn Room.skip(edit self, asker: Seat) -> List<Message> {
-  // **Patience.** A player is skipped only once their turn, or their absence, has lasted 3 minutes.
-  claim before Game.play(_, skipped, _) {
-    any Clock.monotonic returned now {
-      now - old @turn_began >= 3m
-        or ((old self).presence_at(skipped) is some(:away(since)) and now - since >= 3m)
-    }
-  }
-
   mover = @game?.current_seat() else fail Refusal.no_game
   if mover == asker { fail Refusal.own_turn }
   missed_since = match @players[mover].presence {
