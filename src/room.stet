@@ -42,6 +42,14 @@ fn Room.seat_of(self, client: ClientId) -> Seat {
 
 spec fn Room.presence_at(self, seat: Seat) -> Presence? { @players.get(seat)?.presence }
 
+// A game that's under way isn't dealt again, and is put away only after the move that ends it.
+spec fn is_not_cut_short(before: Room, after: Room) -> Bool {
+  if before.game is some(game) and not game.is_over() {
+    Game.new never called
+      and (after.game is not none or any Game.play(played, _, _) returned _ { played.is_over() })
+  }
+}
+
 // ## Messages
 
 fn Room.to_seats(self, text: Str, is_told: fn(Seat) -> Bool) -> List<Message> {
@@ -142,6 +150,7 @@ pub fn Room.leave(edit self, client: ClientId) -> List<Message> {
   }
 
   claim if @game is not none { keeps_seats(old @players, @players, client) }
+  claim is_not_cut_short(old self, self)
 
   seat = @seat_of(client)
   @players[seat].presence = :gone
@@ -215,6 +224,8 @@ pub fn Room.act(edit self, client: ClientId, action: Action) -> List<Message> {
 
   // **Seats.** While a game goes on, no move or skip costs anyone their seat or their key.
   claim if old @game is not none and @game is not none { @players == old @players }
+
+  claim is_not_cut_short(old self, self)
 
   // Being refused, looking and trying a move cost nothing, not even time.
   claim if fails or action is :look | :preview(_) { identical(self, old self) }
