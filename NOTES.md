@@ -8,6 +8,14 @@ SPEC.md is a short brief, so the spells, the treasures and the end of the game a
 - **Is the binding secret too?** Here only what's written on the pages is. Everyone sees whose sheet is where and which was refolded, as they would at a real table.
 - **May a spell be cast again?** Here two pages cast together only once. Otherwise the first good spell would be cast on every turn, and nobody would move a sheet.
 
+The spec says nothing of lost connections or unfriendly clients. These can hurt a player today, and are for the owner to decide:
+
+- **Should time count towards a skip while nobody is connected?** Here it does. If a shared network is down for three minutes, the first player back can skip all the others' turns and finish the game at once. The clock could start when someone is back to be kept waiting.
+- **Should a stranger be able to push out a deserted game?** Here one client can start and desert 1,000 games in two seconds, and then a real game whose players are all cut off is lost before its ten minutes are up. A limit for each address would stop that, but players who share an address would share the limit.
+- **Should a client's pace be limited?** Here it isn't. A stranger who joins and leaves a room over and over floods those who are waiting there, and one who reads 1 MB a second is disconnected within a second. A stranger can also take a seat and type `start`. Rooms could have passwords, or joins could be slowed.
+- **Should a player who is cut off when the game ends be told the result?** Here they aren't, even if they won.
+- **Will games be played for stakes?** A deal comes from one 64-bit seed, by a generator that isn't meant for secrets, so whoever found the seed could read every page. Trying all seeds would take one core about 2,000 years, and we know of no shortcut. For stakes, shuffle straight from the `Random` port.
+
 ## Rules that must always hold
 1. A sheet's four pages always move together, and no sheet is lost or copied.
 2. The pages are always in an order that real nested sheets could have.
@@ -25,10 +33,11 @@ SPEC.md is a short brief, so the spells, the treasures and the end of the game a
 - Of treasures with equal worth, the first to go is the Moon's, then the Ember's, the Tide's and the Thorn's.
 - Wards don't stack, and one is used up only when it saves a treasure. A caster can't rob themselves.
 - A page that has been opened stays known wherever its sheet goes. The covers are as secret as any other page.
+- Everyone sees the top three treasures of the hoard.
 - Names of rooms and players are 1 to 16 ASCII letters or digits. Case never matters.
 - Nobody can join a room during its game, or watch it.
 - A player who types `leave` or `quit` during a game is out for good, and their turns are skipped. Their sheets and treasures stay in play, and they can still win.
-- A player who is cut off during a game gets their seat back with `rejoin` and the key that they were given on joining. That closes their old connection if it's still open. A wrong key closes the connection that sent it.
+- A player who is cut off during a game gets their seat back with `rejoin` and the key that they were given on joining. That closes their old connection if it's still open. A wrong key closes the connection that sent it. If the game ends before they're back, they lose the seat, and their key stops working.
 - Nobody's turn runs out by itself. Another player may `skip` someone whose turn has lasted three minutes, or who has been cut off for that long.
 - A game whose remaining players have all been cut off is kept for ten minutes, or until 1,000 newer games are in that state.
 - The server hangs up on a client that sends nothing for 30 minutes, stops for a minute partway through a line, sends a line of over 256 bytes, or falls 64 KB behind in reading.

@@ -47,7 +47,7 @@ Any target can meet any effect. Those in capitals are strong, and frighten the b
 The game ends after 36 turns, or when the hoard's 16 treasures are gone. A player scores each treasure's worth, and 2 more for each pair that shares a charm (Moon, Ember, Tide or Thorn). The highest score wins.
 
 ## What's proved
-The proofs are about games and rooms, and about calls that don't panic. Reading a typed line, finding its room and delivering messages to connections are only tested.
+The proofs are about games and rooms, and about calls that don't panic. Reading a typed line, finding its room, drawing the board correctly, delivering messages to connections and clearing away deserted games are only tested.
 
 **The book**
 - Each of the twelve sheets is always in the book or in a hand, once, with its own four pages. They're dealt around the table, unopened.
@@ -69,9 +69,11 @@ The proofs are about games and rooms, and about calls that don't panic. Reading 
 - That the room's other messages don't depend on secret pages in some other way is only tested. Nothing checks how long a reply takes.
 
 **Turns**
-- A move is accepted exactly when it's that seat's turn, the game isn't over and the move is possible, which a second cast of the same two pages never is. It uses up one of at most 36 turns. A refused move, a `look` and a `try` change nothing in the room.
+- The game accepts a move exactly when it's that seat's turn, the game isn't over and the move is possible, which a second cast of the same two pages never is. It uses up one of at most 36 turns. That a room hands each move to its game, and keeps the result, is only tested.
+- A refused move, a `look` and a `try` change nothing in the room.
 - A room makes a seat's move only when that seat's connection asks for it, and otherwise only passes for a player who has left or is skipped. A skip needs three minutes since the turn began or the player was cut off. Noting those two times is only tested.
-- A player who is cut off during a game keeps their seat. `rejoin` gives it back for their key, unless they've left, and for no other key.
+- While a game goes on, each player keeps their seat and their key, even if they're cut off or skipped. `rejoin` gives the seat back for that key, unless they've left, and for no other key.
+- A room never deals again during a game, or ends one early.
 
 ## What's only tested
 - Whole random games agree with a model that handles a row of paper pages, in which moves are allowed, the order of the pages and who can read each.
