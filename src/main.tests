@@ -300,6 +300,49 @@ test "dropping the connection doesn't buy a slow player more time" with scenario
   })
 }
 
+// A player's name, which is also their first connection's, and the line that brings them back.
+data Guest { name: Text, rejoin: Text }
+
+// Starts a game in the den, and returns its players in the order of play.
+fn start_game_with_keys(names: [Text]) -> List<Guest> {
+  guests = names.map(name => {
+    line = between(send(name, "join den {name}\n"), "connect again and type: ", "\n")
+    Guest { name, rejoin: "{line}\n" }
+  })
+
+  order = between(send(names[0], "start\n"), "The order of play is ", ".").split_text(", ").list()
+  for name in names { _ = receive(name) }
+  guests.sorted_by(guest => order.find(guest.name) else panic("everyone plays"))
+}
+
+test "the first player back has to wait three minutes before they skip anyone" with scenarios {
+  with_server(() => {
+    [first, second] = start_game_with_keys(["ann", "bob"]) else panic("two players")
+    close(first.name)
+    close(second.name)
+    wait(4m)
+    expect send(second.name, second.rejoin).contains("{second.name} is back.")
+    expect send(second.name, "skip\n").starts_with("! Give them time.")
+    wait(170s)
+    expect send(second.name, "skip\n").starts_with("! Give them time.")
+    wait(10s)
+    expect send(second.name, "skip\n").starts_with("{first.name}'s turn is skipped.")
+    _ = send(second.name, "refold A\n")
+    expect send(second.name, "skip\n").starts_with("{first.name}'s turn is skipped.")
+  })
+}
+
+test "a rejoin delays that player's skip even if the drop wasn't noticed, and nobody else's"
+    with scenarios {
+  with_server(() => {
+    [first, second, third] = start_game_with_keys(["ann", "bob", "cy"]) else panic("three players")
+    wait(4m)
+    expect send("new", second.rejoin).contains("{second.name} is back.")
+    expect send("new", "skip\n").starts_with("! Give them time.")
+    expect send(third.name, "skip\n").contains("{first.name}'s turn is skipped.")
+  })
+}
+
 test "those who left or were cut off have no seat in the next game" with scenarios {
   with_server(() => {
     [first, second, third] = start_game("den", ["ann", "bob", "cy"]) else panic("three players")
