@@ -19,7 +19,9 @@ pub data Message { to: ClientId, text: Text }
 // A player who is away lost their connection, and can come back with their key. One who has gone
 // can't, but keeps their seat until the game ends, since their sheets are still in it.
 type Presence = here(ClientId) | away(since: MonotonicTime) | gone
-data Player { name: Name, key: Text, presence: Presence }
+
+// `arrived_at` is when their latest connection took the seat, by a join or a rejoin.
+data Player { name: Name, key: Text, presence: Presence, arrived_at: MonotonicTime }
 
 // A player's position in the list is their seat in the game.
 pub type Room { name: Name, players: List<Player>, game: Game?, turn_began: MonotonicTime }
@@ -121,11 +123,13 @@ spec fn is_for_seat(messages: [Message], room: Room, seat: Seat) -> Bool {
 
 // ## Coming and going
 
-// Everyone has the same seat, name and key, and only this client's player has come or gone.
+// Everyone has the same seat, name, key and arrival, and only this client's player has come or
+// gone.
 spec fn keeps_seats(before: [Player], after: [Player], client: ClientId) -> Bool {
   after.size == before.size and every seat, player in before {
     after[seat].name == player.name
       and after[seat].key == player.key
+      and after[seat].arrived_at == player.arrived_at
       and (after[seat].presence == player.presence or player.presence == :here(client))
   }
 }
@@ -137,7 +141,7 @@ pub fn Room.join(edit self, client: ClientId, name: Name) -> List<Message> {
   if @players.any(player => player.name == name) { fail Refusal.name_taken }
   if @players.size >= max_players { fail Refusal.room_full }
   key = codec.hex(Random.bytes(16))
-  @players.push(Player { name, key, presence: :here(client) })
+  @players.push(Player { name, key, presence: :here(client), arrived_at: Clock.monotonic() })
   advice = "If you're cut off during a game, connect again and type: rejoin {@name} {key}\n"
   [Message { to: client, text: advice }] + @to_everyone("{name} sits down. {@roll_call()}")
 }
@@ -186,13 +190,17 @@ pub fn Room.rejoin(edit self, client: ClientId, key: Str) -> (List<Message>, Cli
       or (succeeds
         and player.key == key
         and player.presence is not :gone
-        and @players[seat] == Player { ..player, presence: :here(client) })
+        and any Clock.monotonic returned now {
+          @players[seat] == Player { ..player, presence: :here(client), arrived_at: now }
+        })
   }
 
   // The right key always works. The first match counts, should two keys ever be equal.
   claim if (old @players).find_where(player => player.key == key) is some(owner)
       and (old @players)[owner].presence is not :gone {
-    succeeds and @players[owner].presence == :here(client)
+    succeeds
+      and @players[owner].presence == :here(client)
+      and any Clock.monotonic returned now { @players[owner].arrived_at == now }
   } else {
     fails
   }
@@ -206,6 +214,7 @@ pub fn Room.rejoin(edit self, client: ClientId, key: Str) -> (List<Message>, Cli
   }
 
   @players[seat].presence = :here(client)
+  @players[seat].arrived_at = Clock.monotonic()
   news = @to_everyone("{@players[seat].name} is back.\n")
   (news + @show_view(seat), replaced)
 }
@@ -220,6 +229,14 @@ pub fn Room.act(edit self, client: ClientId, action: Action) -> List<Message> {
     (action == :play(played) and presence == :here(client))
       or (played is :pass and presence == :gone)
       or (played is :pass and action is :skip and has_held_up(old self, mover))
+  }
+
+  // **Nobody skips me for their own absence.** A skip moves the game on only for a player whose
+  // present connection has had its seat for the last three minutes.
+  claim before Game.play(_, _, _) {
+    if action is :skip {
+      any Clock.monotonic returned now { has_sat_waiting(old self, client, now) }
+    }
   }
 
   // **Seats.** While a game goes on, no move or skip costs anyone their seat or their key.
@@ -247,6 +264,12 @@ spec fn has_held_up(room: Room, seat: Seat) -> Bool {
       now - room.turn_began >= 3m
         or (room.presence_at(seat) is some(:away(since)) and now - since >= 3m)
     }
+}
+
+spec fn has_sat_waiting(room: Room, client: ClientId, now: MonotonicTime) -> Bool {
+  any player in room.players {
+    player.presence == :here(client) and now - player.arrived_at >= 3m
+  }
 }
 
 fn Room.start(edit self) -> List<Message> {
