@@ -72,6 +72,7 @@ The proofs are about games and rooms, and about calls that don't panic. Reading 
 - The game accepts a move exactly when it's that seat's turn, the game isn't over and the move is possible, which a second cast of the same two pages never is. It uses up one of at most 36 turns. That a room hands each move to its game, and keeps the result, is only tested.
 - A refused move, a `look` and a `try` change nothing in the room.
 - A room makes a seat's move only when that seat's connection asks for it, and otherwise only passes for a player who has left or is skipped. A skip needs three minutes since the turn began or the player was cut off. Noting those two times is only tested.
+- A skip also needs three minutes since the asker's own latest `rejoin`, which no other player's `rejoin` changes.
 - While a game goes on, each player keeps their seat and their key, even if they're cut off or skipped. `rejoin` gives the seat back for that key, unless they've left, and for no other key.
 - A room never deals again during a game, or ends one early.
 

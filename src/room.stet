@@ -291,8 +291,18 @@ fn Room.play(edit self, seat: Seat, move: Move) -> List<Message> {
   @to_everyone(screen.narration(event, @names(), seat))
 }
 
-// The time that a player has been away counts too, so the others don't wait anew in each round.
+// The time that the mover has been away counts too, so the others don't wait anew in each round.
+// No time counts from before the asker arrived, since nobody was keeping them then.
 fn Room.skip(edit self, asker: Seat) -> List<Message> {
+  // Nothing else delays a skip, such as a third player's rejoin.
+  claim if old @game is some(game)
+      and not game.is_over()
+      and game.current_seat() != asker
+      and fails {
+    not has_held_up(old self, game.current_seat())
+      or any Clock.monotonic returned now { now - (old @players)[asker].arrived_at < 3m }
+  }
+
   mover = @game?.current_seat() else fail Refusal.no_game
   if mover == asker { fail Refusal.own_turn }
   missed_since = match @players[mover].presence {
@@ -300,7 +310,8 @@ fn Room.skip(edit self, asker: Seat) -> List<Message> {
     :here(_) | :gone => @turn_began
   }
 
-  if Clock.monotonic() - missed_since < patience { fail Refusal.too_soon_to_skip }
+  kept_since = max(missed_since, @players[asker].arrived_at)
+  if Clock.monotonic() - kept_since < patience { fail Refusal.too_soon_to_skip }
   @play(mover, :pass)
 }
 
