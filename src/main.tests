@@ -357,6 +357,109 @@ test "those who left or were cut off have no seat in the next game" with scenari
   })
 }
 
+fn refold_in_turn(players: [Guest], turns: Int) {
+  for turn in 0..turns { _ = send(players[turn % players.size].name, "refold A\n") }
+}
+
+// What a rejoin is told of a game in the den that ann and bob played without a spell.
+fn drawn_result(first: Guest, second: Guest) -> Text {
+  """
+    Your game in den has ended.
+    -- The candle is out, and the book snaps shut --
+      {first.name}  0
+      {second.name}  0
+    {first.name} and {second.name} share the win!
+
+    """
+}
+
+const play_again = "Type join ROOM NAME to play again.\n"
+
+fn is_refused_as_wrong_key(connection: Str, line: Str) -> Bool {
+  _ = receive(connection)
+  reply = write_bytes(connection, line, 1s)
+  reply.bytes() == "! That key doesn't fit a seat there. The game may be over.\n"
+    and reply.is_closed()
+}
+
+// Plays a game in the den to its end, with the first player cut off during the last turn.
+fn end_game_without_first() -> (Guest, Guest) {
+  [first, second] = start_game_with_keys(["ann", "bob"]) else panic("two players")
+  refold_in_turn([first, second], 35)
+  close(first.name)
+  expect send(second.name, "refold A\n").ends_with("Type start to play again.\n")
+  (first, second)
+}
+
+test "a player who is cut off at the end can ask for the result for ten minutes" with scenarios {
+  with_server(() => {
+    (first, second) = end_game_without_first()
+    _ = send(second.name, "quit\n")
+    wait(9m)
+    _ = receive("new")
+    expect send("new", first.rejoin) == drawn_result(first, second) + play_again
+    expect send("new", "look\n").starts_with("! You aren't in a room.")
+    expect send("new", first.rejoin) == drawn_result(first, second) + play_again
+    wait(2m)
+    expect is_refused_as_wrong_key("new", first.rejoin)
+  })
+}
+
+test "asking for a result shows nothing of the room's next game, and tells its players nothing"
+    with scenarios {
+  with_server(() => {
+    (first, second) = end_game_without_first()
+    expect send("cy", "join den cy\nstart\n").contains("The candle is lit")
+    _ = receive(second.name)
+    _ = receive("new")
+    expect send("new", first.rejoin) == drawn_result(first, second) + play_again
+    expect receive(second.name) == "" and receive("cy") == ""
+  })
+}
+
+test "a player whose drop wasn't noticed gets the result and their seat, until the next game"
+    with scenarios {
+  with_server(() => {
+    [first, second] = start_game_with_keys(["ann", "bob"]) else panic("two players")
+    refold_in_turn([first, second], 36)
+    for name in [first.name, "new", "newer"] { _ = receive(name) }
+    back = "{first.name} is back.\n"
+    roll_call = "Here: {first.name}, {second.name}. Type start when you're all here.\n"
+    expect send("new", first.rejoin) == drawn_result(first, second) + back + roll_call
+    expect receive(second.name) == back
+    last_words = write_bytes(first.name, "", 1s)
+    expect last_words.bytes() == "You have rejoined on another connection.\n"
+    expect last_words.is_closed()
+
+    _ = send("new", "start\n")
+    board = send("new", "look\n")
+    expect board.contains("-- Turn 1 of 36 --") and send("newer", first.rejoin) == back + board
+  })
+}
+
+test "a result isn't given to a player who had left, or for another room's name" with scenarios {
+  with_server(() => {
+    [first, second, third] = start_game_with_keys(["ann", "bob", "cy"]) else panic("three players")
+    _ = send(third.name, "leave\n")
+    refold_in_turn([first, second], 24)
+    expect is_refused_as_wrong_key("a", third.rejoin)
+    expect is_refused_as_wrong_key("b", first.rejoin.replace(" den ", " attic "))
+    expect send("c", first.rejoin).contains("Your game in den has ended.")
+  })
+}
+
+test "a rejoin that races the last move is told the ending once, whichever comes first"
+    with scenarios {
+  with_server(() => {
+    [first, second] = start_game_with_keys(["ann", "bob"]) else panic("two players")
+    refold_in_turn([first, second], 35)
+    close(first.name)
+    lines: List<(Text, Text)> = [("new", first.rejoin), (second.name, "refold A\n")]
+    replies = simulate(only: [], () => tasks.map(lines, ((name, line)) => send(name, line)))
+    expect (replies[0] + receive("new")).count("share the win!") == 1
+  })
+}
+
 test "a line may have 256 bytes, and no more" with scenarios {
   with_server(() => {
     gather("den", ["ann"])
