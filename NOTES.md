@@ -12,7 +12,6 @@ The spec says nothing of lost connections or unfriendly clients. These can hurt 
 
 - **Should a stranger be able to push out a deserted game?** Here one client can start and desert 1,000 games in two seconds, and then a real game whose players are all cut off is lost before its ten minutes are up. A limit for each address would stop that, but players who share an address would share the limit.
 - **Should a client's pace be limited?** Here it isn't. A stranger who joins and leaves a room over and over floods those who are waiting there, and one who reads 1 MB a second is disconnected within a second. A stranger can also take a seat and type `start`. Rooms could have passwords, or joins could be slowed.
-- **Should a player who is cut off when the game ends be told the result?** Here they aren't, even if they won.
 - **Will games be played for stakes?** A deal comes from one 64-bit seed, by a generator that isn't meant for secrets, so whoever found the seed could read every page. Trying all seeds would take one core about 2,000 years, and we know of no shortcut. For stakes, shuffle straight from the `Random` port.
 
 ## Rules that must always hold
@@ -26,6 +25,7 @@ The spec says nothing of lost connections or unfriendly clients. These can hurt 
 8. Every game is dealt afresh, and only I am told the key to my seat.
 9. A spell does just what its pages say, and what we're told of it is what happened.
 10. Nobody can skip me on the strength of time for which they were cut off themselves.
+11. A result goes only to a key from that game, and gives away no page, key or seat, of that game or a later one.
 
 ## Other rules that a player would notice
 - The order of play is drawn at each start. A tie for the highest score is a shared win.
@@ -37,7 +37,10 @@ The spec says nothing of lost connections or unfriendly clients. These can hurt 
 - Names of rooms and players are 1 to 16 ASCII letters or digits. Case never matters.
 - Nobody can join a room during its game, or watch it.
 - A player who types `leave` or `quit` during a game is out for good, and their turns are skipped. Their sheets and treasures stay in play, and they can still win.
-- A player who is cut off during a game gets their seat back with `rejoin` and the key that they were given on joining. That closes their old connection if it's still open. A wrong key closes the connection that sent it. If the game ends before they're back, they lose the seat, and their key stops working.
+- A player who is cut off during a game gets their seat back with `rejoin` and the key that they were given on joining. That closes their old connection if it's still open. A wrong key closes the connection that sent it. If the game ends before they're back, they lose the seat.
+- For ten minutes after a game ends, `rejoin` with the room and key of a player who hadn't left by then gets `Your game in ROOM has ended.` and the ending, from its heading to the winners. That works any number of times, whatever has become of the room. If the key is due several results, it gets the latest, so leaving a later game doesn't cost it an earlier one.
+- After a result, a key with no seat is told how to join again. Its connection stays open, in no room, and nobody else hears of it. A key that still has a seat gets that back too, but if the seat is in a new game, the result is left out.
+- Only the latest 1,000 games' results are kept. A game that ends because everyone has left counts as one.
 - Nobody's turn runs out by itself. Another player may `skip` someone whose turn has lasted three minutes, or who has been cut off for that long. But nobody may `skip` until three minutes after their own latest `rejoin` that gave a seat back, whether or not the server had noticed the old connection drop.
 - A game whose remaining players have all been cut off is kept for ten minutes, or until 1,000 newer games are in that state.
 - The server hangs up on a client that sends nothing for 30 minutes, stops for a minute partway through a line, sends a line of over 256 bytes, or falls 64 KB behind in reading.

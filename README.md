@@ -6,6 +6,8 @@ A card game for two to four, played inside a booklet of folded sheets. This is i
 
 Each player connects, as with `nc 127.0.0.1 7777`, and types `join ROOM NAME`, as in `join den ann`. When everyone is there, anyone types `start`. `help` lists the commands, `rules` explains every page, and a line that begins with `!` is a refusal, which costs nothing.
 
+A player whose connection drops during a game connects again, and types the `rejoin` line that they were given on joining. For ten minutes after the game ends, that line gets them its result.
+
 Games are kept in memory, so a restart ends them. There are no accounts and no encryption, and anyone who can reach the port can join a room that isn't playing.
 
 ## The game
@@ -76,9 +78,14 @@ The proofs are about games and rooms, and about calls that don't panic. Reading 
 - While a game goes on, each player keeps their seat and their key, even if they're cut off or skipped. `rejoin` gives the seat back for that key, unless they've left, and for no other key.
 - A room never deals again during a game, or ends one early.
 
+**Results**
+- A room makes a result when its game ends, and only then. It has that room's name, and the keys of exactly the players who hadn't left.
+- A search for a result finds only one that has that room and key, and is under ten minutes old. That it finds the latest, what the result says, and what `rejoin` does with it are only tested.
+
 ## What's only tested
 - Whole random games agree with a model that handles a row of paper pages, in which moves are allowed, the order of the pages and who can read each.
 - Over whole games with moves out of turn, previews, skips and rejoins, each connection is sent its own player's view, and no other player's key. Each step is taken again with the recipient's hidden pages rewritten, and has to send them the same text (src/evening.tests).
+- Over many short games in one room, every `rejoin` and `skip` is told what a plain model says, and a result is the ending and nothing more (src/absences.tests).
 - Every deal has the whole deck, any page or treasure can be anywhere, and each order of play is about equally likely. No two of 2,000 rooms get the same deal or key. A game's deal and frights come from a fresh 64-bit seed, by a generator that isn't cryptographic, and nothing checks how hard that is to work out.
 - The wording, and that a game goes on to its end when players leave.
 - Rooms, timeouts, limits and players who act at the same moment, on a simulated network, and 50 games at once on a real one.

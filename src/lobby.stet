@@ -5,7 +5,8 @@ import tasks
 import ./command { Command, Name }
 import ./guide
 import ./refusal { Refusal }
-import ./room { ClientId, Message, Room }
+import ./results { Results }
+import ./room { ClientId, Message, News, Room }
 
 pub const max_outbox_size = 64 << 10  // A client that falls further behind is disconnected.
 
@@ -26,6 +27,7 @@ pub type Lobby {
   rooms: Table<Name, Room> = Table(),
   deserted: KeyQueue<Name> = KeyQueue(),  // the rooms with nobody connected, oldest first
   deserted_at: Table<Name, MonotonicTime> = Table(),
+  results: Results = Results(),
   next_client: Int = 0,
 }
 
@@ -34,6 +36,7 @@ fn Lobby.visit_tables(edit self, edit visitor: Visitor) {
   @rooms.visit(edit visitor)
   @deserted.visit(edit visitor)
   @deserted_at.visit(edit visitor)
+  @results.visit(edit visitor)
 }
 
 pub fn new() -> SharedState<Lobby> { shared_state.new(Lobby {}, Lobby.visit_tables) }
@@ -57,6 +60,11 @@ fn Lobby.hang_up(edit self, edit tx: Tx, client: ClientId, last_words: Str) {
 
 fn Lobby.deliver(edit self, edit tx: Tx, messages: [Message]) {
   for message in messages { @tell(edit tx, message.to, message.text) }
+}
+
+fn Lobby.publish(edit self, edit tx: Tx, news: News) {
+  @deliver(edit tx, news.messages)
+  if news.result is some(latest) { @results.keep(latest) }
 }
 
 pub fn Lobby.has_output(self, client: ClientId) -> Bool { @clients.at(client).outbox.text != "" }
@@ -84,9 +92,9 @@ fn Lobby.leave(edit self, edit tx: Tx, client: ClientId) {
 }
 
 // Takes the client out of their room, if they're in one.
-fn Lobby.depart(edit self, edit tx: Tx, client: ClientId, go: fn(edit Room) -> List<Message>) {
+fn Lobby.depart(edit self, edit tx: Tx, client: ClientId, go: fn(edit Room) -> News) {
   room_name = @clients.at_to_edit(client).room.take() else return
-  @deliver(edit tx, go(edit @rooms.at_to_edit(room_name)))
+  @publish(edit tx, go(edit @rooms.at_to_edit(room_name)))
   if @rooms.at(room_name).is_empty() {
     @rooms.remove(room_name)
   } else if not @rooms.at(room_name).has_anyone_here() {
@@ -120,6 +128,26 @@ fn Lobby.join(edit self, edit tx: Tx, client: ClientId, room_name: Name, name: N
 fn Lobby.rejoin(edit self, edit tx: Tx, client: ClientId, room_name: Name, key: Str) {
   if @clients.at(client).room is not none { fail Refusal.already_seated }
   @clear_deserted_rooms()
+  recap = @results.latest_for(room_name, key, Clock.monotonic())
+    .map(found => "Your game in {room_name} has ended.\n{found.ending}")
+  messages = @give_seat_back(edit tx, client, room_name, key) catch :wrong_key {
+    text = recap else fail Refusal.wrong_key
+    @tell(edit tx, client, "{text}Type join ROOM NAME to play again.\n")
+    return
+  }
+
+  if recap is some(text) and not @rooms.at(room_name).is_playing() { @tell(edit tx, client, text) }
+  @deliver(edit tx, messages)
+}
+
+// Returns what the room's players are to be told. A wrong key changes nothing.
+fn Lobby.give_seat_back(
+  edit self,
+  edit tx: Tx,
+  client: ClientId,
+  room_name: Name,
+  key: Str,
+) -> List<Message> {
   edit room = @rooms.get_to_edit(room_name) else fail Refusal.wrong_key
   (messages, replaced) = room.rejoin(client, key)
   if replaced is some(previous) {
@@ -129,7 +157,7 @@ fn Lobby.rejoin(edit self, edit tx: Tx, client: ClientId, room_name: Name, key: 
 
   @unmark_deserted(room_name)
   @clients.at_to_edit(client).room = room_name
-  @deliver(edit tx, messages)
+  messages
 }
 
 // ## Commands
@@ -154,7 +182,7 @@ pub fn Lobby.run(edit self, edit tx: Tx, client: ClientId, command: Command) {
     }
     :act(action) => {
       room_name = @clients.at(client).room else fail Refusal.not_seated
-      @deliver(edit tx, @rooms.at_to_edit(room_name).act(client, action))
+      @publish(edit tx, @rooms.at_to_edit(room_name).act(client, action))
     }
   }
 }

@@ -387,7 +387,7 @@ fn end_game_without_first() -> (Guest, Guest) {
   [first, second] = start_game_with_keys(["ann", "bob"]) else panic("two players")
   refold_in_turn([first, second], 35)
   close(first.name)
-  expect send(second.name, "refold A\n").ends_with("Type start to play again.\n")
+  expect send(second.name, "refold A\n").contains("inside out.\n\n-- The candle is out")
   (first, second)
 }
 

@@ -9,12 +9,16 @@ import ./game { Game, Move }
 import ./magic { Fortunes, PlayerCount }
 import ./page { Seat, max_players }
 import ./refusal { Refusal }
+import ./results { Result }
 import ./screen
 
 const patience = 3m  // how long a player can hold up the game before the others may skip them
 
 pub type ClientId = distinct Int
 pub data Message { to: ClientId, text: Text }
+
+// What comes of a step that may end the game.
+pub data News { messages: List<Message>, result: Result? = none }
 
 // A player who is away lost their connection, and can come back with their key. One who has gone
 // can't, but keeps their seat until the game ends, since their sheets are still in it.
@@ -36,6 +40,8 @@ pub fn Room.is_empty(self) -> Bool { @players.all(player => player.presence is :
 
 pub fn Room.has_anyone_here(self) -> Bool { @players.any(player => player.presence is :here(_)) }
 
+pub fn Room.is_playing(self) -> Bool { @game is not none }
+
 fn Room.names(self) -> List<Name> { @players.map(player => player.name) }
 
 fn Room.seat_of(self, client: ClientId) -> Seat {
@@ -50,6 +56,18 @@ spec fn is_not_cut_short(before: Room, after: Room) -> Bool {
     Game.new never called
       and (after.game is not none or any Game.play(played, _, _) returned _ { played.is_over() })
   }
+}
+
+// A game leaves a result when it ends, and only then. It's for the keys of those who hadn't left.
+spec fn is_result_for_stayers(before: Room, after: Room, made: Result?, leaver: Int?) -> Bool {
+  (made is not none) == (before.game is not none and after.game is none)
+    and if made is some(Result { room, keys, .. }) {
+      room == before.name and every key: Text {
+        keys.has(key) == any seat, player in before.players {
+          player.key == key and player.presence is not :gone and seat != leaver
+        }
+      }
+    }
 }
 
 // ## Messages
@@ -146,7 +164,7 @@ pub fn Room.join(edit self, client: ClientId, name: Name) -> List<Message> {
   [Message { to: client, text: advice }] + @to_everyone("{name} sits down. {@roll_call()}")
 }
 
-pub fn Room.leave(edit self, client: ClientId) -> List<Message> {
+pub fn Room.leave(edit self, client: ClientId) -> News {
   claim before Game.play(_, seat, move) {
     move is :pass
       and (old self).presence_at(seat) is some(presence)
@@ -155,15 +173,21 @@ pub fn Room.leave(edit self, client: ClientId) -> List<Message> {
 
   claim if @game is not none { keeps_seats(old @players, @players, client) }
   claim is_not_cut_short(old self, self)
+  claim is_result_for_stayers(
+    old self,
+    self,
+    result.result,
+    (old @players).find_where(player => player.presence == :here(client)),
+  )
 
   seat = @seat_of(client)
   @players[seat].presence = :gone
   farewell = @to_everyone("{@players[seat].name} has left.\n")
   if @game is none { @players.remove(seat) }
-  if @game?.current_seat() == seat { farewell + @begin_turn() } else { farewell }
+  if @game?.current_seat() == seat { @begin_turn(farewell) } else { News { messages: farewell } }
 }
 
-pub fn Room.disconnect(edit self, client: ClientId) -> List<Message> {
+pub fn Room.disconnect(edit self, client: ClientId) -> News {
   // Losing a connection costs a player neither their seat nor their turn.
   claim identical(@game, old @game)
   claim if @game is not none { keeps_seats(old @players, @players, client) }
@@ -177,7 +201,7 @@ pub fn Room.disconnect(edit self, client: ClientId) -> List<Message> {
   edit player = @players[@seat_of(client)]
   player.presence = :away(Clock.monotonic())
   news = "{player.name} has lost their connection, and may come back.\n"
-  @to_everyone(news)
+  News { messages: @to_everyone(news) }
 }
 
 // The server may not have noticed yet that the player's old connection is dead. So this also
@@ -221,7 +245,7 @@ pub fn Room.rejoin(edit self, client: ClientId, key: Str) -> (List<Message>, Cli
 
 // ## Playing
 
-pub fn Room.act(edit self, client: ClientId, action: Action) -> List<Message> {
+pub fn Room.act(edit self, client: ClientId, action: Action) -> News {
   // **Nobody moves for me.** A seat's move is the one that its own connection asked for, or else a
   // pass for a player who has gone, or who is skipped for holding up the game.
   claim before Game.play(_, mover, played) {
@@ -243,17 +267,18 @@ pub fn Room.act(edit self, client: ClientId, action: Action) -> List<Message> {
   claim if old @game is not none and @game is not none { @players == old @players }
 
   claim is_not_cut_short(old self, self)
+  claim if succeeds { is_result_for_stayers(old self, self, result.result, none) }
 
   // Being refused, looking and trying a move cost nothing, not even time.
   claim if fails or action is :look | :preview(_) { identical(self, old self) }
 
   seat = @seat_of(client)
   match action {
-    :start => @start()
-    :look => @show_view(seat)
-    :play(move) => @play(seat, move) + @begin_turn()
-    :skip => @skip(seat) + @begin_turn()
-    :preview(move) => @show_preview(seat, move)
+    :start => News { messages: @start() }
+    :look => News { messages: @show_view(seat) }
+    :play(move) => @begin_turn(@play(seat, move))
+    :skip => @begin_turn(@skip(seat))
+    :preview(move) => News { messages: @show_preview(seat, move) }
   }
 }
 
@@ -316,24 +341,27 @@ fn Room.skip(edit self, asker: Seat) -> List<Message> {
 }
 
 // Passes for those who have gone, and then shows the next player the board, or ends the game.
-fn Room.begin_turn(edit self) -> List<Message> {
-  var messages = List<Message>()
+// What they're told of that is added to `messages`.
+fn Room.begin_turn(edit self, take messages: List<Message>) -> News {
   loop {
     game = @game else panic("a game is being played")
-    if game.is_over() { return messages + @finish(game.fortunes) }
+    if game.is_over() { return @finish(game.fortunes, messages) }
 
     mover = game.current_seat()
     if @players[mover].presence is not :gone {
-      return messages + @show_view(mover) + @to_seats(@waiting_for(mover), seat => seat != mover)
+      messages += @show_view(mover) + @to_seats(@waiting_for(mover), seat => seat != mover)
+      return News { messages }
     }
 
     messages += @play(mover, :pass) catch _ { panic("a player may pass on their turn") }
   }
 }
 
-fn Room.finish(edit self, fortunes: Fortunes) -> List<Message> {
+fn Room.finish(edit self, fortunes: Fortunes, take messages: List<Message>) -> News {
   ending = screen.ending(fortunes, @names())
+  keys = @players.filter(player => player.presence is not :gone).map(player => player.key)
   @game = none
   @players.retain(player => player.presence is :here(_))
-  @to_everyone("{ending}Type start to play again.\n")
+  messages += @to_everyone("\n{ending}Type start to play again.\n")
+  News { messages, result: Result { room: @name, keys, ending, ended_at: Clock.monotonic() } }
 }

@@ -159,7 +159,7 @@ pub fn ending(fortunes: Fortunes, names: [Name]) -> Text {
   }
 
   verdict = if winners.size == 1 { "wins" } else { "share the win" }
-  "\n-- {cause}, and the book snaps shut --\n"
+  "-- {cause}, and the book snaps shut --\n"
     + standings(fortunes, names)
     + "{winners.join(" and ")} {verdict}!\n"
 }
