@@ -40,6 +40,54 @@ test "the oldest deserted game makes way when there are too many" {
   expect not lobby.rooms.has("r0") and lobby.rooms.has("r1")
 }
 
+// A player's connection, and the line that gets them their seat back.
+data Guest { client: ClientId, rejoin: Text }
+
+fn Lobby.reply_to(edit self, client: ClientId, line: Str) -> Text {
+  var tx = Tx.for_test()
+  _ = @take_output(client)
+  @type_line(edit tx, client, line) catch refusal { @refuse(edit tx, client, refusal) }
+  @take_output(client).text
+}
+
+fn Lobby.seat_two(edit self, room_name: Str) -> List<Guest> {
+  List.filled_by(2, seat => {
+    client = @connect()
+    advice = @reply_to(client, "join {room_name} p{seat}").cut_text("and type: ").1
+    Guest { client, rejoin: (advice else panic("{room_name} is taken")).cut('\n').0 }
+  })
+}
+
+fn Lobby.start_game(edit self, room_name: Str) -> List<Guest> {
+  guests = @seat_two(room_name)
+  expect @reply_to(guests[0].client, "start").contains("The candle is lit")
+  guests
+}
+
+fn Lobby.cut_off(edit self, guests: [Guest]) {
+  var tx = Tx.for_test()
+  for guest in guests { @disconnect(edit tx, guest.client) }
+}
+
+test "a stranger's 1,000 deserted games don't push out one that has been played for a minute" {
+  var lobby = Lobby {}
+  den = lobby.start_game("den")
+  _ = tasks.sleep(1m)
+  boards = den.map(guest => lobby.reply_to(guest.client, "look"))
+  lobby.cut_off(den)
+  for i in 0..1000 {
+    guests = lobby.start_game("r{i}")
+    _ = tasks.sleep(100ms)
+    lobby.cut_off(guests)
+  }
+
+  for seat, guest in den {
+    expect lobby.reply_to(lobby.connect(), guest.rejoin) == "p{seat} is back.\n{boards[seat]}"
+  }
+
+  expect lobby.rooms.count((name, _) => name != "den") == 999
+}
+
 test "a client that stops reading is dropped, without holding up the room" {
   var lobby = Lobby {}, tx = Tx.for_test()
   slow = lobby.connect()
