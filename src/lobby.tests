@@ -88,6 +88,88 @@ test "a stranger's 1,000 deserted games don't push out one that has been played 
   expect lobby.rooms.count((name, _) => name != "den") == 999
 }
 
+// A game as NOTES.md sees it. `lasted` is from its start until it was last deserted.
+data Tracked {
+  room_name: Name,
+  guests: List<Guest>,
+  started_at: MonotonicTime,
+  lasted: Duration = 0s,
+}
+
+// `deserted` is in the order that they were deserted.
+fn drop_those_due(edit deserted: List<Tracked>) {
+  now = Clock.monotonic()
+  deserted.retain(game => now < game.started_at + game.lasted + 10m)
+  if deserted.size <= 1000 { return }
+  var shortest = 0
+  for i, game in deserted {
+    if game.lasted < deserted[shortest].lasted { shortest = i }
+  }
+
+  _ = deserted.remove(shortest)
+}
+
+// The room's earlier game, and its wait for this one, mustn't count as time under way.
+fn Lobby.start_second_game(edit self, room_name: Str) -> List<Guest> {
+  guests = @start_game(room_name)
+  for _ in 0..36 {
+    for guest in guests { _ = @reply_to(guest.client, "refold a") }
+  }
+
+  _ = tasks.sleep(5s)
+  expect @reply_to(guests[0].client, "start").contains("The candle is lit")
+  guests
+}
+
+// Games overlap, tie, come back to life and expire, with the limit reached for much of the time.
+test "whatever their history, the deserted games that are kept are those that the notes say" {
+  set_time_limit(120s)
+  var lobby = Lobby {}, rng = random.new(each(0..4))
+  var playing = List<Tracked>(), deserted = List<Tracked>(), steps_at_limit = 0
+  for step in 0..6000 {
+    match rng.below(20) {
+      0..=6 => {
+        room_name = Name.of("r{step}") else panic("that's a name")
+        guests = if rng.below(50) == 0 {
+          lobby.start_second_game(room_name)
+        } else {
+          lobby.start_game(room_name)
+        }
+
+        playing.push(Tracked { room_name, guests, started_at: Clock.monotonic() })
+      }
+      7..=15 if not playing.is_empty() => {
+        game = playing.remove(rng.below(playing.size))
+        lobby.cut_off(game.guests[..1])
+
+        // The last player to be connected may desert the game by leaving it.
+        if rng.below(4) == 0 {
+          for guest in game.guests[1..] { _ = lobby.reply_to(guest.client, "leave") }
+        }
+
+        lobby.cut_off(game.guests[1..])
+        deserted.push(Tracked { ..game, lasted: Clock.monotonic() - game.started_at })
+        drop_those_due(edit deserted)
+        expect lobby.deserted.keys() == deserted.map(kept => kept.room_name)
+        expect lobby.rooms.size() == playing.size + deserted.size
+        if deserted.size == 1000 { steps_at_limit += 1 }
+      }
+      16 => {
+        drop_those_due(edit deserted)
+        if deserted.is_empty() { continue }
+        game = deserted.remove(rng.below(deserted.size))
+        guest = Guest { ..game.guests[0], client: lobby.connect() }
+        expect lobby.reply_to(guest.client, guest.rejoin).starts_with("p0 is back.")
+        playing.push(Tracked { ..game, guests: [guest] })
+      }
+      else => _ = tasks.sleep(if step < 5000 { 100ms * rng.below(3) } else { 3s * rng.below(4) })
+    }
+  }
+
+  // The run reached the limit, and then went on for long enough that games expired.
+  expect steps_at_limit > 500 and deserted.size < 1000
+}
+
 test "a client that stops reading is dropped, without holding up the room" {
   var lobby = Lobby {}, tx = Tx.for_test()
   slow = lobby.connect()
