@@ -10,7 +10,6 @@ SPEC.md is a short brief, so the spells, the treasures and the end of the game a
 
 The spec says nothing of lost connections or unfriendly clients. These can hurt a player today, and are for the owner to decide:
 
-- **Should a stranger be able to push out a deserted game?** Here one client can start and desert 1,000 games in two seconds, and then a real game whose players are all cut off is lost before its ten minutes are up. A limit for each address would stop that, but players who share an address would share the limit.
 - **Should a client's pace be limited?** Here it isn't. A stranger who joins and leaves a room over and over floods those who are waiting there, and one who reads 1 MB a second is disconnected within a second. A stranger can also take a seat and type `start`. Rooms could have passwords, or joins could be slowed.
 - **Will games be played for stakes?** A deal comes from one 64-bit seed, by a generator that isn't meant for secrets, so whoever found the seed could read every page. Trying all seeds would take one core about 2,000 years, and we know of no shortcut. For stakes, shuffle straight from the `Random` port.
 
@@ -42,5 +41,5 @@ The spec says nothing of lost connections or unfriendly clients. These can hurt 
 - After a result, a key with no seat is told how to join again. Its connection stays open, in no room, and nobody else hears of it. A key that still has a seat gets that back too, but if the seat is in a new game, the result is left out.
 - Only the latest 1,000 games' results are kept. A game that ends because everyone has left counts as one.
 - Nobody's turn runs out by itself. Another player may `skip` someone whose turn has lasted three minutes, or who has been cut off for that long. But nobody may `skip` until three minutes after their own latest `rejoin` that gave a seat back, whether or not the server had noticed the old connection drop.
-- A game whose remaining players have all been cut off is kept for ten minutes, or until 1,000 newer games are in that state.
+- A game whose remaining players have all been cut off is kept for ten minutes. When more than 1,000 are in that state, the one that was under way for the shortest time, from its `start` until it was last deserted, is dropped. Of equal ones, it's the one deserted first. A patient stranger can get round that, which the owner accepts.
 - The server hangs up on a client that sends nothing for 30 minutes, stops for a minute partway through a line, sends a line of over 256 bytes, or falls 64 KB behind in reading.

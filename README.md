@@ -86,6 +86,7 @@ The proofs are about games and rooms, and about calls that don't panic. Reading 
 - Whole random games agree with a model that handles a row of paper pages, in which moves are allowed, the order of the pages and who can read each.
 - Over whole games with moves out of turn, previews, skips and rejoins, each connection is sent its own player's view, and no other player's key. Each step is taken again with the recipient's hidden pages rewritten, and has to send them the same text (src/evening.tests).
 - Over many short games in one room, every `rejoin` and `skip` is told what a plain model says, and a result is the ending and nothing more (src/absences.tests).
+- Among thousands of games that are deserted, rejoined and left to expire, those that are kept are the ones that a plain model keeps (src/lobby.tests).
 - Every deal has the whole deck, any page or treasure can be anywhere, and each order of play is about equally likely. No two of 2,000 rooms get the same deal or key. A game's deal and frights come from a fresh 64-bit seed, by a generator that isn't cryptographic, and nothing checks how hard that is to work out.
 - The wording, and that a game goes on to its end when players leave.
 - Rooms, timeouts, limits and players who act at the same moment, on a simulated network, and 50 games at once on a real one.

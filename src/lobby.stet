@@ -106,11 +106,23 @@ fn Lobby.depart(edit self, edit tx: Tx, client: ClientId, go: fn(edit Room) -> N
 
 fn Lobby.clear_deserted_rooms(edit self) {
   while @deserted.first() is some(oldest) {
-    has_expired = Clock.monotonic() - @deserted_at.at(oldest) >= deserted_room_lifetime
-    if not has_expired and @deserted.size() <= max_deserted_rooms { return }
-    @unmark_deserted(oldest)
-    @rooms.remove(oldest)
+    if Clock.monotonic() - @deserted_at.at(oldest) < deserted_room_lifetime { break }
+    @drop_deserted(oldest)
   }
+
+  while @deserted.size() > max_deserted_rooms { @drop_deserted(@briefest_deserted()) }
+}
+
+// The game that was under way for the shortest time, or the first deserted of equal ones. A flood
+// of new games then pushes out its own, and not one that people have spent time on.
+fn Lobby.briefest_deserted(self) -> Name {
+  @deserted.keys().min_by(name => @deserted_at.at(name) - @rooms.at(name).game_began)
+    else panic("a game is deserted")
+}
+
+fn Lobby.drop_deserted(edit self, room_name: Name) {
+  @unmark_deserted(room_name)
+  @rooms.remove(room_name)
 }
 
 fn Lobby.unmark_deserted(edit self, room_name: Name) {

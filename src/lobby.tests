@@ -27,7 +27,7 @@ pub fn set_game_of_room(edit lobby: Lobby, room_name: Name, take game: Game) {
   set_game(edit lobby.rooms.at_to_edit(room_name), game)
 }
 
-test "the oldest deserted game makes way when there are too many" {
+test "of games that lasted equally long, the first deserted makes way when there are too many" {
   var lobby = Lobby {}, tx = Tx.for_test()
   for i in 0..=1000 {
     clients = [lobby.connect(), lobby.connect()]

@@ -28,12 +28,19 @@ type Presence = here(ClientId) | away(since: MonotonicTime) | gone
 data Player { name: Name, key: Text, presence: Presence, arrived_at: MonotonicTime }
 
 // A player's position in the list is their seat in the game.
-pub type Room { name: Name, players: List<Player>, game: Game?, turn_began: MonotonicTime }
+pub type Room {
+  name: Name,
+  players: List<Player>,
+  game: Game?,
+  pub readonly game_began: MonotonicTime,
+  turn_began: MonotonicTime,
+}
   claim @players.size <= 4
   claim if @game is some(game) { @players.size == game.fortunes.players }
 
 pub fn Room.new(name: Name) -> Room {
-  Room { name, players: [], game: none, turn_began: Clock.monotonic() }
+  now = Clock.monotonic()
+  Room { name, players: [], game: none, game_began: now, turn_began: now }
 }
 
 pub fn Room.is_empty(self) -> Bool { @players.all(player => player.presence is :gone) }
@@ -303,7 +310,8 @@ fn Room.start(edit self) -> List<Message> {
   var rng = random.new(Random.bytes(8).be64(0) else panic("there are eight bytes"))
   rng.shuffle(edit @players)
   @game = Game(count, rng.next())
-  @turn_began = Clock.monotonic()
+  @game_began = Clock.monotonic()
+  @turn_began = @game_began
   var messages = @to_everyone("The candle is lit. The order of play is {@names().join(", ")}.\n")
   for seat in 0..count { messages += @show_view(seat) }
   messages
