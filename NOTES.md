@@ -1,17 +1,7 @@
 # Notes
 
 ## Open questions about the spec
-SPEC.md is a short brief, so the spells, the treasures and the end of the game are decided here, and README.md gives them. These are the readings that the owner might want otherwise:
-
-- **Is the nest one gathering?** Here it is: each sheet lies inside the one before it. Two sheets never sit side by side inside a third.
-- **Is a sheet "contributed" while it's still in a hand?** Here a player sees the sheets that were dealt to them, before and after they go into the book.
-- **Is the binding secret too?** Here only what's written on the pages is. Everyone sees whose sheet is where and which was refolded, as they would at a real table.
-- **May a spell be cast again?** Here two pages cast together only once. Otherwise the first good spell would be cast on every turn, and nobody would move a sheet.
-
-The spec says nothing of lost connections or unfriendly clients. These can hurt a player today, and are for the owner to decide:
-
-- **Should a client's pace be limited?** Here it isn't. A stranger who joins and leaves a room over and over floods those who are waiting there, and one who reads 1 MB a second is disconnected within a second. A stranger can also take a seat and type `start`. Rooms could have passwords, or joins could be slowed.
-- **Will games be played for stakes?** A deal comes from one 64-bit seed, by a generator that isn't meant for secrets, so whoever found the seed could read every page. Trying all seeds would take one core about 2,000 years, and we know of no shortcut. For stakes, shuffle straight from the `Random` port.
+None.
 
 ## Rules that must always hold
 1. A sheet's four pages always move together, and no sheet is lost or copied.
@@ -27,6 +17,14 @@ The spec says nothing of lost connections or unfriendly clients. These can hurt 
 11. A result goes only to a key from that game, and gives away no page, key or seat, of that game or a later one.
 
 ## Other rules that a player would notice
+SPEC.md is a short brief, so README.md gives the spells, the treasures and the end of the game.
+
+- The nest is one gathering: each sheet lies inside the one before it, and two never sit side by side inside a third.
+- A player sees the sheets that were dealt to them, both in their hand and in the book.
+- The binding is public. Everyone sees whose sheet is where and which was refolded, and only what's written on the pages is secret.
+- Two pages cast together only once.
+- Games aren't played for stakes, so a deal comes from one 64-bit seed, by a generator that isn't meant for secrets.
+- There are no passwords, and no limit on a client's pace.
 - The order of play is drawn at each start. A tie for the highest score is a shared win.
 - A spell's targets are chosen before it does anything, and are hit in the order of play, starting from the caster. That decides who gets which treasure.
 - Of treasures with equal worth, the first to go is the Moon's, then the Ember's, the Tide's and the Thorn's.
@@ -40,6 +38,6 @@ The spec says nothing of lost connections or unfriendly clients. These can hurt 
 - For ten minutes after a game ends, `rejoin` with the room and key of a player who hadn't left by then gets `Your game in ROOM has ended.` and the ending, from its heading to the winners. That works any number of times, whatever has become of the room. If the key is due several results, it gets the latest, so leaving a later game doesn't cost it an earlier one.
 - After a result, a key with no seat is told how to join again. Its connection stays open, in no room, and nobody else hears of it. A key that still has a seat gets that back too, but if the seat is in a new game, the result is left out.
 - Only the latest 1,000 games' results are kept. A game that ends because everyone has left counts as one.
-- Nobody's turn runs out by itself. Another player may `skip` someone whose turn has lasted three minutes, or who has been cut off for that long. But nobody may `skip` until three minutes after their own latest `rejoin` that gave a seat back, whether or not the server had noticed the old connection drop.
+- Nobody's turn runs out by itself. Another player may `skip` someone whose turn has lasted three minutes, or who has been cut off for that long. But nobody may `skip` until three minutes after their own latest `rejoin` that gave a seat back, whether or not the server had noticed the old connection drop. A player who is back no longer counts as cut off, so they get their turn's three minutes.
 - A game whose remaining players have all been cut off is kept for ten minutes. When more than 1,000 are in that state, the one that was under way for the shortest time, from its `start` until it was last deserted, is dropped. Of equal ones, it's the one deserted first. A patient stranger can get round that, which the owner accepts.
 - The server hangs up on a client that sends nothing for 30 minutes, stops for a minute partway through a line, sends a line of over 256 bytes, or falls 64 KB behind in reading.

@@ -8,7 +8,9 @@ Each player connects, as with `nc 127.0.0.1 7777`, and types `join ROOM NAME`, a
 
 A player whose connection drops during a game connects again, and types the `rejoin` line that they were given on joining. For ten minutes after the game ends, that line gets them its result.
 
-Games are kept in memory, so a restart ends them. There are no accounts and no encryption, and anyone who can reach the port can join a room that isn't playing.
+Games and results are kept in memory, so a restart loses them. The server keeps the results of the latest 1,000 games at most. It keeps a game whose players are all cut off for ten minutes, but no more than 1,000 such games, and drops the one that was under way for the shortest time to make room.
+
+The server is for friendly company. It has no accounts, passwords or encryption, and anyone who knows a room's name can sit down there or flood it, so pick a name that's hard to guess.
 
 ## The game
 Twelve sheets are dealt out equally, and each player's first one starts in the book. A sheet has a target and an effect on its outside, and another pair on its inside. The sheets lie one inside another, so except at the center, a spell takes its target from one sheet and its effect from the next.
@@ -74,7 +76,7 @@ The proofs are about games and rooms, and about calls that don't panic. Reading 
 - The game accepts a move exactly when it's that seat's turn, the game isn't over and the move is possible, which a second cast of the same two pages never is. It uses up one of at most 36 turns. That a room hands each move to its game, and keeps the result, is only tested.
 - A refused move, a `look` and a `try` change nothing in the room.
 - A room makes a seat's move only when that seat's connection asks for it, and otherwise only passes for a player who has left or is skipped. A skip needs three minutes since the turn began or the player was cut off. Noting those two times is only tested.
-- A skip also needs three minutes since the asker's own latest `rejoin`, which no other player's `rejoin` changes.
+- A skip also needs three minutes since the asker's own latest `rejoin`, which no other player's `rejoin` changes. The server can't see an outage that a connection survives, so that counts as waiting.
 - While a game goes on, each player keeps their seat and their key, even if they're cut off or skipped. `rejoin` gives the seat back for that key, unless they've left, and for no other key.
 - A room never deals again during a game, or ends one early.
 
