@@ -37,7 +37,7 @@ SPEC.md is a short brief, so README.md gives the spells, the treasures and the e
 - A player who is cut off during a game gets their seat back with `rejoin` and the key that they were given on joining. That closes their old connection if it's still open. A wrong key closes the connection that sent it. If the game ends before they're back, they lose the seat.
 - For ten minutes after a game ends, `rejoin` with the room and key of a player who hadn't left by then gets `Your game in ROOM has ended.` and the ending, from its heading to the winners. That works any number of times, whatever has become of the room. If the key is due several results, it gets the latest, so leaving a later game doesn't cost it an earlier one.
 - After a result, a key with no seat is told how to join again. Its connection stays open, in no room, and nobody else hears of it. A key that still has a seat gets that back too, but if the seat is in a new game, the result is left out.
-- Only the latest 1,000 games' results are kept. A game that ends because everyone has left counts as one.
+- A game that ends because everyone has left counts among the latest 1,000 whose results are kept.
 - Nobody's turn runs out by itself. Another player may `skip` someone whose turn has lasted three minutes, or who has been cut off for that long. But nobody may `skip` until three minutes after their own latest `rejoin` that gave a seat back, whether or not the server had noticed the old connection drop. A player who is back no longer counts as cut off, so they get their turn's three minutes.
 - A game whose remaining players have all been cut off is kept for ten minutes. When more than 1,000 are in that state, the one that was under way for the shortest time, from its `start` until it was last deserted, is dropped. Of equal ones, it's the one deserted first. A patient stranger can get round that, which the owner accepts.
 - The server hangs up on a client that sends nothing for 30 minutes, stops for a minute partway through a line, sends a line of over 256 bytes, or falls 64 KB behind in reading.

@@ -82,7 +82,7 @@ The proofs are about games and rooms, and about calls that don't panic. Reading 
 
 **Results**
 - A room makes a result when its game ends, and only then. It has that room's name, and the keys of exactly the players who hadn't left.
-- A search for a result finds only one that has that room and key, and is under ten minutes old. That it finds the latest, what the result says, and what `rejoin` does with it are only tested.
+- A search for a result finds only one that has that room and key, and is under ten minutes old. That it finds the latest, the result's wording and time, and what `rejoin` does with it are only tested.
 
 ## What's only tested
 - Whole random games agree with a model that handles a row of paper pages, in which moves are allowed, the order of the pages and who can read each.

@@ -196,7 +196,7 @@ pub fn Room.leave(edit self, client: ClientId) -> News {
 
 pub fn Room.disconnect(edit self, client: ClientId) -> News {
   // Losing a connection costs a player neither their seat nor their turn.
-  claim identical(@game, old @game)
+  claim identical(@game, old @game) and result.result is none
   claim if @game is not none { keeps_seats(old @players, @players, client) }
   claim if @game is not none {
     any seat, player in old @players {
