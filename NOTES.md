@@ -15,6 +15,9 @@ None.
 9. A spell does just what its pages say, and what we're told of it is what happened.
 10. Nobody can skip me on the strength of time for which they were cut off themselves.
 11. A result goes only to a key from that game, and gives away no page, key or seat, of that game or a later one.
+12. A computer never cheats. Its choice depends on nothing that a person in its seat couldn't know: not others' unopened pages, the hoard below its top three, or a fright to come.
+13. A computer's unopened pages are as secret as anyone's, even from whoever seated it.
+14. A computer makes only moves that a person could, and never for a person who still has their seat.
 
 ## Other rules that a player would notice
 SPEC.md is a short brief, so README.md gives the spells, the treasures and the end of the game.
@@ -33,11 +36,19 @@ SPEC.md is a short brief, so README.md gives the spells, the treasures and the e
 - Everyone sees the top three treasures of the hoard.
 - Names of rooms and players are 1 to 16 ASCII letters or digits. Case never matters.
 - Nobody can join a room during its game, or watch it.
-- A player who types `leave` or `quit` during a game is out for good, and their turns are skipped. Their sheets and treasures stay in play, and they can still win.
+- A player who types `leave` or `quit` during a game is out for good, and their turns are skipped unless a computer stands in. Their sheets and treasures stay in play, and they can still win.
 - A player who is cut off during a game gets their seat back with `rejoin` and the key that they were given on joining. That closes their old connection if it's still open. A wrong key closes the connection that sent it. If the game ends before they're back, they lose the seat.
 - For ten minutes after a game ends, `rejoin` with the room and key of a player who hadn't left by then gets `Your game in ROOM has ended.` and the ending, from its heading to the winners. That works any number of times, whatever has become of the room. If the key is due several results, it gets the latest, so leaving a later game doesn't cost it an earlier one.
 - After a result, a key with no seat is told how to join again. Its connection stays open, in no room, and nobody else hears of it. A key that still has a seat gets that back too, but if the seat is in a new game, the result is left out.
-- A game that ends because everyone has left counts among the latest 1,000 whose results are kept.
+- A game that ends because every person has left counts among the latest 1,000 whose results are kept, with or without computers.
 - Nobody's turn runs out by itself. Another player may `skip` someone whose turn has lasted three minutes, or who has been cut off for that long. But nobody may `skip` until three minutes after their own latest `rejoin` that gave a seat back, whether or not the server had noticed the old connection drop. A player who is back no longer counts as cut off, so they get their turn's three minutes.
-- A game whose remaining players have all been cut off is kept for ten minutes. When more than 1,000 are in that state, the one that was under way for the shortest time, from its `start` until it was last deserted, is dropped. Of equal ones, it's the one deserted first. A patient stranger can get round that, which the owner accepts.
+- A game whose remaining people have all been cut off is kept for ten minutes. Its computers take their turns until a person's comes. When more than 1,000 are in that state, the one that was under way for the shortest time, from its `start` until it was last deserted, is dropped. Of equal ones, it's the one deserted first. A patient stranger can get round that, which the owner accepts.
+- Between games, anyone in a room can seat a computer or dismiss one. It counts among the two to four players, is refused as a `join` is, and stays from game to game. Only `Here:` lines and the news of its arrival give its level.
+- Whatever follows `dismiss` is taken as a name, so a missing or malformed one is refused as any other name is.
+- A computer moves as soon as its turn comes, within 20 ms. There's no `Waiting for` line for it, except under the game's first board. It never passes, and never skips anyone.
+- A player's *lead* is their score minus the best of the others'. A cast is *sure* for a computer if it knows both pages, and the spell would hand out nothing from below the hoard's top three treasures.
+- An easy computer makes the sure cast that raises its lead most, at the lowest opening of equal ones. If none raises it, it picks evenly among all its possible moves, except sure casts that would lower it. Each sheet at each depth is a move of its own.
+- Over 1,000 games, a hard computer wins at least 70% against one easy computer, and 35% against three. A shared win counts as its share.
+- During a game, anyone playing can have a computer stand in for a player who has left, once. It plays that seat from its next turn, with its sheets, treasures and ward, and knows the pages that they would. That costs no turn, and restarts nobody's three minutes. Their key stays dead, and the stand-in goes when that game ends.
+- Computers have no keys. When no person has a seat any more, the room goes, with its computers, and they don't play on.
 - The server hangs up on a client that sends nothing for 30 minutes, stops for a minute partway through a line, sends a line of over 256 bytes, or falls 64 KB behind in reading.
