@@ -10,6 +10,10 @@ pub type Book {
 
 pub fn Book.new(take sheets: List<Sheet>) -> Book { Book { sheets } }
 
+pub fn Book.masked(self, viewer: Seat) -> Book {
+  Book { sheets: @sheets.map(sheet => sheet.masked(viewer)), spent: @spent }
+}
+
 // ## Real paper
 
 pub spec type AnyPage = left(Page<Target>) | right(Page<Effect>)

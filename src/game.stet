@@ -47,6 +47,18 @@ pub fn Game.new(players: PlayerCount, seed: u64) -> Game {
   Game { book: Book(copy sheets[..players]), loose: copy sheets[players..], fortunes, rng }
 }
 
+// The game as one seat knows it. The pages that they can't read, the order of the hoard below its
+// top and the frights to come are replaced by fillers, which are the same whatever the truth is.
+pub fn Game.masked(self, viewer: Seat) -> Game {
+  Game {
+    book: @book.masked(viewer),
+    loose: @loose.map(sheet => sheet.masked(viewer)),
+    fortunes: @fortunes.masked(),
+    turns_taken: @turns_taken,
+    rng: random.new(0),
+  }
+}
+
 pub spec fn Game.has_same_luck(self, other: Game) -> Bool { identical(@rng, other.rng) }
 
 pub fn Game.current_seat(self) -> Seat { @turns_taken % @fortunes.players }
@@ -69,6 +81,22 @@ pub type Event =
 
 pub data Casting { opening: Int, spell: Spell, hits: List<Hit>, fright: Fright? }
 pub data Fright { letter: Char, from: Int, to: Int }
+
+// All that a person could do on this turn, with the casts in the order of their openings.
+pub fn Game.possible_moves(self) -> List<Move> {
+  var moves = List<Move>()
+  for sheet in @loose {
+    if sheet.scribe != @current_seat() { continue }
+    for depth in 0..=@book.sheets.size { moves.push(:insert(sheet.letter, depth)) }
+  }
+
+  for sheet in @book.sheets { moves.push(:refold(sheet.letter)) }
+  for opening in 1..=@book.last_opening() {
+    if not @book.is_spent(opening) { moves.push(:cast(opening)) }
+  }
+
+  moves
+}
 
 pub fn Game.play(edit self, seat: Seat, move: Move) -> Event fails Refusal {
   // **Turns.** A move is accepted exactly when it's fair, and a refused move changes nothing.

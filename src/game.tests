@@ -1,7 +1,10 @@
 import ./book { with_sheets }
+import ./command { Name }
+import ./magic { with_treasury }
 import ./page { Effect, PageId }
+import ./screen
 import ./sheet { reworded_sheet }
-import ./treasury { Treasure, holding }
+import ./treasury { Treasure, holding, reburied }
 
 // Two players, whose every left page says "caster" and whose every right page has the one effect.
 // Seat 0 is the scribe of A, C, E and so on, and A and B are in the book.
@@ -105,4 +108,78 @@ pub fn rewritten(game: Game, shift: Int, should_change: fn(PageId) -> Bool) -> G
     ),
     loose: game.loose.map(sheet => reworded_sheet(sheet, shift, should_change)),
   }
+}
+
+// A game that the viewer can't tell from this one: others' unopened pages, the hoard below its top
+// three and the frights to come are all different.
+pub fn lookalike(game: Game, viewer: Seat, edit rng: random.Rng) -> Game {
+  var secrets = Set<PageId>()
+  for sheet in game.book.sheets + game.loose {
+    if sheet.scribe == viewer { continue }
+    for face in [sheet.outside, sheet.inside] {
+      if not face.left.is_opened { secrets.add(face.left.id) }
+      if not face.right.is_opened { secrets.add(face.right.id) }
+    }
+  }
+
+  Game {
+    ..rewritten(game, rng.between(1, 5), id => secrets.has(id)),
+    fortunes: with_treasury(game.fortunes, reburied(game.fortunes.treasury, edit rng)),
+    rng: random.new(rng.next()),
+  }
+}
+
+// The game before each turn of one that's played at random.
+pub fn random_positions(players: PlayerCount, edit rng: random.Rng) -> List<Game> {
+  var game = Game(players, rng.next()), positions = List<Game>()
+  while not game.is_over() {
+    positions.push(game)
+    _ = game.play(game.current_seat(), rng.choice(game.possible_moves()) else panic("no move"))
+  }
+
+  positions
+}
+
+test "a masked game has all that its viewer is shown, and nothing that's hidden from them" (
+  players: PlayerCount,
+  seed: u32,
+) {
+  names: List<Name> = ["ann", "bob", "cy", "di"]
+  var rng = random.new(seed)
+  for game in random_positions(players, edit rng) {
+    viewer = rng.below(players)
+    var masked = game.masked(viewer)
+    expect screen.board(masked, names[..players], viewer)
+      == screen.board(game, names[..players], viewer)
+
+    var twin = lookalike(game, viewer, edit rng).masked(viewer)
+    expect twin.book == masked.book and twin.loose == masked.loose
+    expect twin.fortunes == masked.fortunes and twin.rng.next() == masked.rng.next()
+  }
+}
+
+// Tries every move that could be typed, within one of the limits, and keeps those that are
+// accepted.
+pub fn accepted_moves(game: Game) -> List<Move> {
+  var moves = List.filled_by(25, opening => Move.cast(opening))
+  for letter in "ABCDEFGHIJKLM".chars {
+    moves.push(:refold(letter))
+    for depth in -1..=13 { moves.push(:insert(letter, depth)) }
+  }
+
+  moves.filter(move => {
+    var trial = copy game
+    _ = trial.play(game.current_seat(), move) catch _ { return false }
+    true
+  })
+}
+
+test "the possible moves are those that the game accepts, each once" (
+  players: PlayerCount,
+  seed: u32,
+) {
+  var rng = random.new(seed)
+  game = rng.choice(random_positions(players, edit rng)) else panic("a game has a turn")
+  expect game.possible_moves().map(move => "{move}").sorted()
+    == accepted_moves(game).map(move => "{move}").sorted()
 }

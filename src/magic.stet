@@ -17,6 +17,8 @@ pub fn Fortunes.new(players: PlayerCount, take treasury: Treasury) -> Fortunes {
   Fortunes { players, treasury }
 }
 
+pub fn Fortunes.masked(self) -> Fortunes { Fortunes { ..self, treasury: @treasury.masked() } }
+
 // What happened to one of a spell's targets.
 pub type Outcome =
   | gained(Treasure)

@@ -76,3 +76,7 @@ test "a ward is kept when there's nothing to lose" {
   expect fortunes.cast(:laggard, :curse) == [(2, :untouched)]
   expect fortunes.warded.size == 2
 }
+
+pub fn with_treasury(fortunes: Fortunes, take treasury: Treasury) -> Fortunes {
+  Fortunes { ..fortunes, treasury }
+}

@@ -45,6 +45,11 @@ pub fn Page.seen_by<Words: Copy + Equal>(self, viewer: Seat) -> Words? {
   if @is_opened or viewer == @scribe { @words } else { none }
 }
 
+// The same page, but with `filler` for its words if the viewer can't read them.
+pub fn Page.masked<Words: Copy + Equal>(self, viewer: Seat, filler: Words) -> Page<Words> {
+  Page { ..self, words: @seen_by(viewer) else filler }
+}
+
 // Shows the page to everyone, for good.
 pub fn Page.open<Words: Copy + Equal>(edit self) -> Words {
   claim self == (old self).opened() and result == @written()

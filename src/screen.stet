@@ -6,9 +6,8 @@ import ./game { Casting, Event, Game, max_turns }
 import ./magic { Fortunes, Hit }
 import ./page { Effect, Page, Seat, Target }
 import ./sheet { Face, Sheet }
-import ./treasury { Treasure }
+import ./treasury { Treasure, hoard_preview }
 
-const hoard_preview = 3
 const treasures_per_line = 3
 
 pub fn columns(rows: [List<Text>], alignments: [unicode.Align] = []) -> Text {

@@ -62,6 +62,14 @@ pub fn Sheet.inside_out(self) -> Sheet {
   Sheet { ..self, outside: @inside, inside: @outside }
 }
 
+pub fn Sheet.masked(self, viewer: Seat) -> Sheet {
+  Sheet { ..self, outside: @outside.masked(viewer), inside: @inside.masked(viewer) }
+}
+
+fn Face.masked(self, viewer: Seat) -> Face {
+  Face { left: @left.masked(viewer, :caster), right: @right.masked(viewer, :gift) }
+}
+
 pub fn Sheet.face(self, side: Side) -> Face {
   if side is :outside { @outside } else { @inside }
 }

@@ -2,7 +2,8 @@
 import random
 import ./page { Seat }
 
-pub const pair_bonus = 2  // for each two treasures that share a charm
+pub const pair_bonus = 2     // for each two treasures that share a charm
+pub const hoard_preview = 3  // how many of the hoard's top treasures everyone sees
 
 pub type Charm = moon | ember | tide | thorn
 
@@ -38,6 +39,13 @@ pub fn Treasury.new(edit rng: random.Rng) -> Treasury {
   var hoard: List<Treasure> = copy Treasure.all
   rng.shuffle(edit hoard)
   Treasury { hoard, holders: Map() }
+}
+
+// The same treasury, but with the part of the hoard that nobody sees in the table's order.
+pub fn Treasury.masked(self) -> Treasury {
+  top = @hoard.last_items(hoard_preview)
+  buried = Treasure.all.filter(treasure => not @holders.has(treasure) and not top.has(treasure))
+  Treasury { hoard: buried + top, holders: @holders }
 }
 
 pub fn Treasury.holder(self, treasure: Treasure) -> Seat? { @holders.get(treasure) }

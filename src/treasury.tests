@@ -46,3 +46,10 @@ test "any treasure can be anywhere in a new hoard" {
 
   expect seen.size == 16 * 16
 }
+
+// The same treasury, but with the hoard shuffled below its top three.
+pub fn reburied(take treasury: Treasury, edit rng: random.Rng) -> Treasury {
+  buried = max(treasury.hoard.size - 3, 0)
+  rng.shuffle(edit treasury.hoard[..buried])
+  treasury
+}
