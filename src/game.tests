@@ -1,7 +1,7 @@
 import ./book { with_sheets }
 import ./command { Name }
 import ./magic { with_treasury }
-import ./page { Effect, PageId }
+import ./page { Effect, PageId, Target }
 import ./screen
 import ./sheet { reworded_sheet }
 import ./treasury { Treasure, holding, reburied }
@@ -16,6 +16,31 @@ pub fn game_of(effect: Effect, seed: u64 = 0) -> Game {
     loose: copy sheets[2..],
     fortunes: Fortunes(2, holding([])),
     rng: random.new(seed),
+  }
+}
+
+// Seat 0 is to move, and the book has these spells from opening 1 on. Its sheets are all seat 1's,
+// so seat 0 knows only the openings in `opened`. None is spent.
+pub fn staged(fortunes: Fortunes, spells: [(Target, Effect)], opened: [Int]) -> Game {
+  covered = [(Target.caster, Effect.gift)] + spells + [(Target.caster, Effect.gift)]
+  last = covered.size - 1
+  var book = Book(
+    List.filled_by(
+      last / 2,
+      depth => Sheet(
+        Char(u8('A' + depth)),
+        1,
+        outside: (covered[last - depth].0, covered[depth].1),
+        inside: (covered[depth + 1].0, covered[last - depth - 1].1),
+      ),
+    )
+  )
+  for number in opened { expect book.open(number).effect == spells[number - 1].1 }
+  Game {
+    book: Book(book.sheets),
+    loose: game_of(:gift).loose[last / 2 - 2..],
+    fortunes,
+    rng: random.new(0),
   }
 }
 

@@ -41,6 +41,12 @@ pub fn Fortunes.is_leader(self, seat: Seat) -> Bool {
   @seats_from(0).all(other => @treasury.score(other) <= @treasury.score(seat))
 }
 
+// A player's score, minus the best of the others'.
+pub fn Fortunes.lead(self, seat: Seat) -> Int {
+  best = @seats_from(seat)[1..].map(rival => @treasury.score(rival)).max()
+  @treasury.score(seat) - (best else panic("there are at least two players"))
+}
+
 fn Fortunes.is_laggard(self, seat: Seat) -> Bool {
   claim result == rules.has_lowest_score(self, seat)
 

@@ -9,6 +9,12 @@ pub fn holding(hands: [List<Treasure>]) -> Treasury {
   Treasury { hoard: Treasure.all.filter(treasure => not holders.has(treasure)), holders }
 }
 
+// The same treasury, but with these treasures moved to the top of its hoard, the topmost first.
+pub fn with_top(treasury: Treasury, top: [Treasure]) -> Treasury {
+  rest = treasury.hoard.filter(treasure => not top.has(treasure))
+  Treasury { ..treasury, hoard: rest + top.reversed() }
+}
+
 expect holding([[]]).score(0) == 0
 expect holding([[:thimble, :egg], [:moth]]).score(0) == 6
 expect holding([[:thimble, :moth, :ladder]]).score(0) == 8
