@@ -44,6 +44,8 @@ pub fn staged(fortunes: Fortunes, spells: [(Target, Effect)], opened: [Int]) -> 
   }
 }
 
+pub fn with_loose(game: Game, take loose: List<Sheet>) -> Game { Game { ..game, loose } }
+
 fn Game.nest(self) -> Text { @book.sheets.map(sheet => "{sheet.letter}").join("") }
 
 test "the sheets are dealt equally, and each player has one in the book" {

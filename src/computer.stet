@@ -1,0 +1,18 @@
+// Computer players.
+import random
+import ./easy
+import ./game { Game, Move }
+import ./hard
+
+pub type Level = easy | hard
+
+// The move that a computer makes for the seat whose turn it is. Its strategy gets only what that
+// seat knows. The seed mustn't come from the game's own generator, which decides the frights.
+pub fn choose(level: Level, game: Game, seed: u64) -> Move uses nothing {
+  known = game.masked(game.current_seat())
+  var rng = random.new(seed)
+  match level {
+    :easy => easy.choose(known, edit rng)
+    :hard => hard.choose(known, edit rng)
+  }
+}
