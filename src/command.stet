@@ -1,4 +1,5 @@
 // Parses the lines that players type.
+import ./computer { Level }
 import ./game { Move }
 import ./refusal { Refusal }
 
@@ -18,7 +19,7 @@ pub type Command =
   | act(Action)
 
 // What a player can do inside a room.
-pub type Action = start | look | skip | play(Move) | preview(Move)
+pub type Action = start | look | skip | play(Move) | preview(Move) | bot(Name, Level)
 
 pub fn parse(line: [u8]) -> Command {
   text = line.utf8_lossy().lower_ascii()
@@ -36,6 +37,9 @@ pub fn parse(line: [u8]) -> Command {
     ["start"] => :act(:start)
     ["skip"] => :act(:skip)
     ["look"] => :act(:look)
+    ["bot", name, level] =>
+      :act(:bot(parse_name(name, :bot_usage), Level.from_name(level) else fail Refusal.bot_usage))
+    ["bot", ..] => fail Refusal.bot_usage
     ["insert" | "refold" | "cast", ..] =>
       :act(:play(parse_move(words) else fail Refusal.move_usage))
     ["try", ..] => :act(:preview(parse_move(words[1..]) else fail Refusal.preview_usage))
@@ -74,3 +78,5 @@ expect parse("cast 99999999999999999999") fails :move_usage
 expect parse("rejoin den") fails :rejoin_usage
 expect parse("try look") fails :preview_usage
 expect parse("pass") fails :unknown_command
+expect parse("Bot Rex HARD") == :act(:bot("rex", :hard))
+expect parse("bot rex easy now") fails :bot_usage

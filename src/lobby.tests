@@ -50,10 +50,10 @@ fn Lobby.reply_to(edit self, client: ClientId, line: Str) -> Text {
   @take_output(client).text
 }
 
-fn Lobby.seat_two(edit self, room_name: Str) -> List<Guest> {
-  List.filled_by(2, seat => {
+fn Lobby.seat_two(edit self, room_name: Str, names: [Text] = ["p0", "p1"]) -> List<Guest> {
+  names.map(name => {
     client = @connect()
-    advice = @reply_to(client, "join {room_name} p{seat}").cut_text("and type: ").1
+    advice = @reply_to(client, "join {room_name} {name}").cut_text("and type: ").1
     Guest { client, rejoin: (advice else panic("{room_name} is taken")).cut('\n').0 }
   })
 }
@@ -168,6 +168,46 @@ test "whatever their history, the deserted games that are kept are those that th
 
   // The run reached the limit, and then went on for long enough that games expired.
   expect steps_at_limit > 500 and deserted.size < 1000
+}
+
+// Ann, bob and rex play in that order, and it's turn 35. Returns ann and bob.
+fn Lobby.reach_bobs_last_turn(edit self) -> List<Guest> {
+  loop {
+    guests = @seat_two("den", names: ["ann", "bob"])
+    _ = @reply_to(guests[0].client, "bot rex easy")
+    if @reply_to(guests[0].client, "start").contains("The order of play is ann, bob, rex.") {
+      var game = game_of_room(self, "den") else panic("a game has started")
+      for turn in 0..34 { _ = game.play(turn % 3, :refold('A')) }
+      set_game_of_room(edit self, "den", game)
+      return guests
+    }
+
+    for guest in guests { _ = @reply_to(guest.client, "leave") }
+  }
+}
+
+test "a computer takes its turn in a deserted game, and whoever was cut off gets the result" {
+  var lobby = Lobby {}
+  [ann, bob] = lobby.reach_bobs_last_turn() else panic("two people")
+  lobby.cut_off([ann])
+  choices = Random.bytes.calls.size
+  expect lobby.reply_to(bob.client, "leave") == "You have left den.\n"
+  expect Random.bytes.calls.size == choices + 1  // the seed for rex's move
+  expect lobby.rooms.is_empty() and lobby.deserted_at.is_empty()
+
+  client = lobby.connect()
+  reply = lobby.reply_to(client, ann.rejoin)
+  expect reply.starts_with("Your game in den has ended.\n-- The candle is out")
+  expect reply.ends_with("!\nType join ROOM NAME to play again.\n")
+  expect lobby.reply_to(client, "join den ann").contains("Here: ann. ")
+}
+
+test "a computer doesn't play on once every person has left" {
+  var lobby = Lobby {}
+  guests = lobby.reach_bobs_last_turn()
+  choices = Random.bytes.calls.size
+  for guest in guests { _ = lobby.reply_to(guest.client, "leave") }
+  expect Random.bytes.calls.size == choices and lobby.rooms.is_empty()
 }
 
 test "a client that stops reading is dropped, without holding up the room" {

@@ -5,14 +5,21 @@ import cli
 import net
 import tasks
 import server/listener
+import ./computer
 import ./game
 import ./lobby { Shared }
 import ./page
 import ./room
 import ./talk
 
-// **Secrets.** A page is read only to show a seat its own view, and opened only by a player's move.
-claim never uses page.Page.seen_by except [room.Room.show_view, room.Room.show_preview]
+// **Secrets.** A page is read only to show a seat its own view or to choose a computer's move, and
+// opened only by a player's move.
+claim never uses page.Page.seen_by except [
+  room.Room.show_view,
+  room.Room.show_preview,
+  computer.choose,
+]
+
 claim never uses page.Page.open except [room.Room.play]
 
 // **Turns.** These two have claims about whose move they make, and there's no other way to make

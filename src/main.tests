@@ -460,6 +460,113 @@ test "a rejoin that races the last move is told the ending once, whichever comes
   })
 }
 
+// ## Computer players
+
+// Starts game after game in the den, with ann and the computers that she seats, until the order of
+// play is the one that's wanted. Returns her, and what she was told of that start.
+fn start_with_computers(lines: Str, order: Str) -> (Guest, Text) {
+  loop {
+    rejoin = between(send("ann", "join den ann\n{lines}"), "connect again and type: ", "\n")
+    told = send("ann", "start\n")
+    if told.contains("The order of play is {order}.") {
+      return (Guest { name: "ann", rejoin: "{rejoin}\n" }, told)
+    }
+
+    _ = send("ann", "leave\n")
+  }
+}
+
+// Answers every turn with a refold, and returns all that was told, up to the end of the game.
+fn refold_to_the_end(name: Str, take told: Text) -> Text {
+  while told.ends_with("cast OPENING.\n") { told += send(name, "refold A\n") }
+  expect told.ends_with("!\nType start to play again.\n")
+  told
+}
+
+test "one person can play a computer, whoever is first, and then again" with scenarios {
+  order = each("ann, rex", "rex, ann")
+  level = each("easy", "hard")
+  with_server(() => {
+    (_, opening) = start_with_computers("bot rex {level}\n", order)
+    told = refold_to_the_end("ann", opening)
+    expect told.count("Waiting for") == (if order == "ann, rex" { 0 } else { 1 })
+    expect not told.contains("skipped") and not told.contains("({level})")
+
+    // A row has a word for each page, and ann is only ever told rex's once they're opened.
+    for row in told.lines().map(line => line.words().list()) {
+      if row is [_, _, "rex", page, "|", ..] | [_, "rex", page, "|", "(cover)"] {
+        expect page == "?" or (not page.ends_with("*") and told.contains(": {page} | "))
+      }
+
+      if row is [_, _, _, _, "|", page, _, "rex", ..] | ["(cover)", "|", page, _, "rex"] {
+        expect page == "?" or (not page.ends_with("*") and told.contains(" | {page}\n"))
+      }
+    }
+
+    expect send("ann", "look\n").contains("rex ({level})")
+    expect refold_to_the_end("ann", send("ann", "start\n")).contains("\nrex ")
+  })
+}
+
+test "a computer that's first moves at once, under the first board" with scenarios {
+  with_server(() => {
+    (_, told) = start_with_computers("bot rex easy\nbot sid hard\n", "rex, sid, ann")
+    (first_board, rest) = told.cut_text("Waiting for rex.\n")
+    expect first_board.contains("-- Turn 1 of 36 --")
+    expect rest is some(moves) and moves.starts_with("rex ") and moves.contains("\nsid ")
+    expect told.count("Waiting for") == 1 and told.count("-- Turn") == 2
+    expect told.contains("-- Turn 3 of 36 --") and told.ends_with("cast OPENING.\n")
+  })
+}
+
+test "a computer is seated, and refused, as a person is" with scenarios {
+  with_server(() => {
+    expect send("ann", "bot rex easy\n").contains("! You aren't in a room.")
+    gather("den", ["ann"])
+    for line in ["bot", "bot rex", "bot rex medium", "bot r-x easy"] {
+      expect send("ann", "{line}\n") == "! Type bot NAME easy or bot NAME hard.\n"
+    }
+
+    expect send("ann", "bot ANN hard\n") == "! Someone in that room has that name.\n"
+    expect send("ann", "bot rex easy\n")
+      == "rex (easy) sits down. Here: ann, rex (easy). Type start when you're all here.\n"
+    expect send("bob", "join den rex\n").ends_with("! Someone in that room has that name.\n")
+    expect send("ann", "bot sid hard\nbot tom easy\n")
+      .contains("rex (easy), sid (hard), tom (easy).")
+    expect send("ann", "bot uma easy\n") == "! That room is full.\n"
+    expect send("bob", "join den bob\n") == "! That room is full.\n"
+    expect send("ann", "help\n").contains("bot NAME easy")
+  })
+}
+
+test "the room goes with its computers when no person has a seat" with scenarios {
+  with_server(() => {
+    alone = "\nbob sits down. Here: bob. A game needs 2 to 4.\n"
+    _ = start_with_computers("bot rex easy\nbot sid hard\n", "rex, ann, sid")
+    expect send("ann", "leave\n") == "You have left den.\n"
+    expect send("bob", "join den bob\n").ends_with(alone)
+
+    expect send("ann", "join attic ann\nbot rex easy\nbot sid hard\n").contains("sid (hard) sits")
+    close("ann")
+    expect send("bob", "leave\njoin attic bob\n").ends_with(alone)
+  })
+}
+
+test "a game against a computer is kept for ten minutes after its person is cut off"
+    with scenarios {
+  with_server(() => {
+    (ann, _) = start_with_computers("bot rex easy\n", "rex, ann")
+    board = send("ann", "look\n")
+    close("ann")
+    wait(9m)
+    expect send("ann", ann.rejoin).ends_with("ann is back.\n{board}")
+    close("ann")
+    wait(11m)
+    expect is_refused_as_wrong_key("ann", ann.rejoin)
+    expect send("bob", "join den bob\n").contains("Here: bob. ")
+  })
+}
+
 test "a line may have 256 bytes, and no more" with scenarios {
   with_server(() => {
     gather("den", ["ann"])

@@ -4,6 +4,7 @@ pub table Refusal  | message: Str {
   unknown_command  | "That isn't a command. Type help for a list."
   join_usage       | "Type join ROOM NAME, where each is 1 to 16 letters or digits."
   rejoin_usage     | "Type rejoin ROOM KEY, as you were told when you sat down."
+  bot_usage        | "Type bot NAME easy or bot NAME hard."
   wrong_key        | "That key doesn't fit a seat there. The game may be over."
   already_seated   | "You're already in a room. Type leave first."
   name_taken       | "Someone in that room has that name."

@@ -5,6 +5,7 @@ import codec
 import random
 import sha256
 import ./command { Action, Name }
+import ./computer { Level }
 import ./game { Game, Move }
 import ./magic { Fortunes, PlayerCount }
 import ./page { Seat, max_players }
@@ -22,10 +23,18 @@ pub data News { messages: List<Message>, result: Result? = none }
 
 // A player who is away lost their connection, and can come back with their key. One who has gone
 // can't, but keeps their seat until the game ends, since their sheets are still in it.
-type Presence = here(ClientId) | away(since: MonotonicTime) | gone
+type Presence = here(ClientId) | away(since: MonotonicTime) | gone | computer(Level)
 
-// `arrived_at` is when their latest connection took the seat, by a join or a rejoin.
-data Player { name: Name, key: Text, presence: Presence, arrived_at: MonotonicTime }
+// `arrived_at` is when their latest connection took the seat, by a join or a rejoin. A computer has
+// no key.
+data Player { name: Name, key: Text?, presence: Presence, arrived_at: MonotonicTime }
+
+// Whether it's a person who still has their seat.
+fn Player.is_person(self) -> Bool { @presence is :here(_) | :away(_) }
+
+fn Player.label(self) -> Text {
+  if @presence is :computer(level) { "{@name} ({level.name})" } else { @name }
+}
 
 // A player's position in the list is their seat in the game.
 pub type Room {
@@ -43,7 +52,8 @@ pub fn Room.new(name: Name) -> Room {
   Room { name, players: [], game: none, game_began: now, turn_began: now }
 }
 
-pub fn Room.is_empty(self) -> Bool { @players.all(player => player.presence is :gone) }
+// Computers aren't company.
+pub fn Room.is_empty(self) -> Bool { not @players.any(player => player.is_person()) }
 
 pub fn Room.has_anyone_here(self) -> Bool { @players.any(player => player.presence is :here(_)) }
 
@@ -109,7 +119,7 @@ fn Room.roll_call(self) -> Text {
     "A game needs 2 to {max_players}."
   }
 
-  "Here: {@names().join(", ")}. {hint}\n"
+  "Here: {@players.map(player => player.label()).join(", ")}. {hint}\n"
 }
 
 fn Room.view(self, viewer: Seat) -> Text {
@@ -118,8 +128,8 @@ fn Room.view(self, viewer: Seat) -> Text {
 }
 
 // ## Messages that show pages
-// Only these two may read a page, as main.stet claims. Each takes one seat, both to draw for and to
-// send to, so a caller that picks the wrong seat gives away nothing.
+// Only these two may put a page into words, as main.stet claims. Each takes one seat, both to draw
+// for and to send to, so a caller that picks the wrong seat gives away nothing.
 
 fn Room.show_view(self, seat: Seat) -> List<Message> {
   claim is_for_seat(result, self, seat)
@@ -162,13 +172,19 @@ spec fn keeps_seats(before: [Player], after: [Player], client: ClientId) -> Bool
 pub fn Room.join(edit self, client: ClientId, name: Name) -> List<Message> {
   claim if old @game is not none { fails and identical(self, old self) }
 
+  key = codec.hex(Random.bytes(16))
+  news = @sit_down(name, key, :here(client))
+  advice = "If you're cut off during a game, connect again and type: rejoin {@name} {key}\n"
+  [Message { to: client, text: advice }] + news
+}
+
+fn Room.sit_down(edit self, name: Name, key: Text?, presence: Presence) -> List<Message> {
   if @game is not none { fail Refusal.game_under_way }
   if @players.any(player => player.name == name) { fail Refusal.name_taken }
   if @players.size >= max_players { fail Refusal.room_full }
-  key = codec.hex(Random.bytes(16))
-  @players.push(Player { name, key, presence: :here(client), arrived_at: Clock.monotonic() })
-  advice = "If you're cut off during a game, connect again and type: rejoin {@name} {key}\n"
-  [Message { to: client, text: advice }] + @to_everyone("{name} sits down. {@roll_call()}")
+  newcomer = Player { name, key, presence, arrived_at: Clock.monotonic() }
+  @players.push(newcomer)
+  @to_everyone("{newcomer.label()} sits down. {@roll_call()}")
 }
 
 pub fn Room.leave(edit self, client: ClientId) -> News {
@@ -236,12 +252,13 @@ pub fn Room.rejoin(edit self, client: ClientId, key: Str) -> (List<Message>, Cli
     fails
   }
 
-  seat = @players.find_where(player => sha256.constant_time_eq(player.key, key))
-    else fail Refusal.wrong_key
+  seat = @players.find_where(
+    player => player.key is some(own) and sha256.constant_time_eq(own, key)
+  ) else fail Refusal.wrong_key
   replaced: ClientId? = match @players[seat].presence {
     :here(previous) => previous
     :away(_) => none
-    :gone => fail Refusal.wrong_key
+    :gone | :computer(_) => fail Refusal.wrong_key
   }
 
   @players[seat].presence = :here(client)
@@ -281,7 +298,8 @@ pub fn Room.act(edit self, client: ClientId, action: Action) -> News {
 
   seat = @seat_of(client)
   match action {
-    :start => News { messages: @start() }
+    :start => @start()
+    :bot(name, level) => News { messages: @sit_down(name, none, :computer(level)) }
     :look => News { messages: @show_view(seat) }
     :play(move) => @begin_turn(@play(seat, move))
     :skip => @begin_turn(@skip(seat))
@@ -304,17 +322,19 @@ spec fn has_sat_waiting(room: Room, client: ClientId, now: MonotonicTime) -> Boo
   }
 }
 
-fn Room.start(edit self) -> List<Message> {
+fn fresh_seed() -> u64 { Random.bytes(8).be64(0) else panic("there are eight bytes") }
+
+fn Room.start(edit self) -> News {
   if @game is not none { fail Refusal.game_under_way }
   count = PlayerCount.of(@players.size) else fail Refusal.too_few_players
-  var rng = random.new(Random.bytes(8).be64(0) else panic("there are eight bytes"))
+  var rng = random.new(fresh_seed())
   rng.shuffle(edit @players)
   @game = Game(count, rng.next())
   @game_began = Clock.monotonic()
   @turn_began = @game_began
   var messages = @to_everyone("The candle is lit. The order of play is {@names().join(", ")}.\n")
   for seat in 0..count { messages += @show_view(seat) }
-  messages
+  if @players[0].is_person() { News { messages } } else { @begin_turn(messages) }
 }
 
 fn Room.play(edit self, seat: Seat, move: Move) -> List<Message> {
@@ -341,6 +361,7 @@ fn Room.skip(edit self, asker: Seat) -> List<Message> {
   missed_since = match @players[mover].presence {
     :away(since) => min(since, @turn_began)
     :here(_) | :gone => @turn_began
+    :computer(_) => panic("a computer moves as soon as its turn comes")
   }
 
   kept_since = max(missed_since, @players[asker].arrived_at)
@@ -348,28 +369,34 @@ fn Room.skip(edit self, asker: Seat) -> List<Message> {
   @play(mover, :pass)
 }
 
-// Passes for those who have gone, and then shows the next player the board, or ends the game.
-// What they're told of that is added to `messages`.
+// Moves for computers and passes for those who have gone, and then shows the next person the board,
+// or ends the game. What they're told of that is added to `messages`.
 fn Room.begin_turn(edit self, take messages: List<Message>) -> News {
   loop {
     game = @game else panic("a game is being played")
     if game.is_over() { return @finish(game.fortunes, messages) }
 
     mover = game.current_seat()
-    if @players[mover].presence is not :gone {
+    if @players[mover].is_person() {
       messages += @show_view(mover) + @to_seats(@waiting_for(mover), seat => seat != mover)
       return News { messages }
     }
 
-    messages += @play(mover, :pass) catch _ { panic("a player may pass on their turn") }
+    // Once every person has gone, computers don't play on, and the game runs out like any other.
+    move: Move = match @players[mover].presence {
+      :computer(level) if not @is_empty() => computer.choose(level, game, fresh_seed())
+      else => :pass
+    }
+
+    messages += @play(mover, move) catch _ { panic("the move is possible") }
   }
 }
 
 fn Room.finish(edit self, fortunes: Fortunes, take messages: List<Message>) -> News {
   ending = screen.ending(fortunes, @names())
-  keys = @players.filter(player => player.presence is not :gone).map(player => player.key)
+  keys = @players.filter(player => player.is_person()).filter_map(player => player.key)
   @game = none
-  @players.retain(player => player.presence is :here(_))
+  @players.retain(player => player.presence is :here(_) | :computer(_))
   messages += @to_everyone("\n{ending}Type start to play again.\n")
   News { messages, result: Result { room: @name, keys, ending, ended_at: Clock.monotonic() } }
 }

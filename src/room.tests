@@ -30,7 +30,9 @@ test "no two of 2,000 rooms get the same pages, the same hoard or the same key" 
   for _ in 0..2000 {
     room = started_room()
     expect pages.add(room.written()) and hoards.add(room.hoard())
-    for player in room.players { expect player.key.size == 32 and keys.add(player.key) }
+    for player in room.players {
+      expect player.key is some(key) and key.size == 32 and keys.add(key)
+    }
   }
 }
 
