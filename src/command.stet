@@ -19,7 +19,14 @@ pub type Command =
   | act(Action)
 
 // What a player can do inside a room.
-pub type Action = start | look | skip | play(Move) | preview(Move) | bot(Name, Level)
+pub type Action =
+  | start
+  | look
+  | skip
+  | play(Move)
+  | preview(Move)
+  | bot(Name, Level)
+  | dismiss(name: Text)
 
 pub fn parse(line: [u8]) -> Command {
   text = line.utf8_lossy().lower_ascii()
@@ -40,6 +47,7 @@ pub fn parse(line: [u8]) -> Command {
     ["bot", name, level] =>
       :act(:bot(parse_name(name, :bot_usage), Level.from_name(level) else fail Refusal.bot_usage))
     ["bot", ..] => fail Refusal.bot_usage
+    ["dismiss", ..] => :act(:dismiss(words[1..].join(" ")))
     ["insert" | "refold" | "cast", ..] =>
       :act(:play(parse_move(words) else fail Refusal.move_usage))
     ["try", ..] => :act(:preview(parse_move(words[1..]) else fail Refusal.preview_usage))

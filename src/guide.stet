@@ -11,6 +11,7 @@ pub const welcome =
 pub const help = """
   join ROOM NAME      sit down in a room, which is made if it's new
   bot NAME easy|hard  seat a computer player
+  dismiss NAME        send a computer player away, between games
   start               begin a game with the 2 to 4 players in your room
   look                show the game as you know it
   insert SHEET DEPTH  slip a sheet from your hand into the book (depth 1 is the cover)

@@ -539,6 +539,43 @@ test "a computer is seated, and refused, as a person is" with scenarios {
   })
 }
 
+test "anyone can dismiss a computer between games, and nobody else" with scenarios {
+  with_server(() => {
+    expect send("ann", "dismiss sid\n").contains("! You aren't in a room.")
+    _ = send("ann", "join den ann\nbot rex easy\nbot sid hard\nbot tom easy\n")
+    for line in ["dismiss ann", "dismiss uma", "dismiss r-x", "dismiss", "dismiss rex sid"] {
+      expect send("ann", "{line}\n") == "! No computer player here has that name.\n"
+    }
+
+    expect send("ann", "dismiss SID\n") == "sid has left.\n"
+    expect send("bob", "join den bob\n").contains("Here: ann, rex (easy), tom (easy), bob.")
+    expect send("bob", "dismiss rex\n") == "rex has left.\n"
+    expect receive("ann").ends_with("\nrex has left.\n")
+
+    _ = send("ann", "start\n")
+    for line in ["dismiss tom", "dismiss uma", "bot uma easy", "bot tom hard"] {
+      expect send("ann", "{line}\n") == "! A game is already under way in that room.\n"
+    }
+
+    expect send("ann", "help\n").contains("dismiss NAME")
+  })
+}
+
+test "of people and computers who are seated at once, four get a seat" with scenarios {
+  with_server(() => {
+    gather("den", ["ann", "bob"])
+    lines: List<(Text, Text)> = [
+      ("ann", "bot rex easy\nbot sid easy\n"),
+      ("bob", "bot rex hard\nbot tom hard\n"),
+      ("cy", "join den cy\n"),
+    ]
+    replies = simulate(only: [], () => tasks.map(lines, ((name, line)) => send(name, line)))
+    expect replies.join("").count("! ") == 3
+    here = between(send("ann", "look\n").lines().last() else "", "Here: ", ".")
+    expect here.count(", ") == 3 and here.count("rex") <= 1
+  })
+}
+
 test "the room goes with its computers when no person has a seat" with scenarios {
   with_server(() => {
     alone = "\nbob sits down. Here: bob. A game needs 2 to 4.\n"

@@ -9,6 +9,7 @@ pub table Refusal  | message: Str {
   already_seated   | "You're already in a room. Type leave first."
   name_taken       | "Someone in that room has that name."
   room_full        | "That room is full."
+  no_such_computer | "No computer player here has that name."
   move_usage       | "A move looks like insert C 2, refold A or cast 3."
   preview_usage    | "You can try an insert or a refold, as in try refold A."
   not_seated       | "You aren't in a room. Type join ROOM NAME."

@@ -187,6 +187,14 @@ fn Room.sit_down(edit self, name: Name, key: Text?, presence: Presence) -> List<
   @to_everyone("{newcomer.label()} sits down. {@roll_call()}")
 }
 
+fn Room.dismiss(edit self, name: Str) -> List<Message> {
+  if @game is not none { fail Refusal.game_under_way }
+  seat = @players.find_where(player => player.name == name and player.presence is :computer(_))
+    else fail Refusal.no_such_computer
+  _ = @players.remove(seat)
+  @to_everyone("{name} has left.\n")
+}
+
 pub fn Room.leave(edit self, client: ClientId) -> News {
   claim before Game.play(_, seat, move) {
     move is :pass
@@ -300,6 +308,7 @@ pub fn Room.act(edit self, client: ClientId, action: Action) -> News {
   match action {
     :start => @start()
     :bot(name, level) => News { messages: @sit_down(name, none, :computer(level)) }
+    :dismiss(name) => News { messages: @dismiss(name) }
     :look => News { messages: @show_view(seat) }
     :play(move) => @begin_turn(@play(seat, move))
     :skip => @begin_turn(@skip(seat))
