@@ -10,7 +10,7 @@ pub const welcome =
 
 pub const help = """
   join ROOM NAME      sit down in a room, which is made if it's new
-  bot NAME easy|hard  seat a computer player
+  bot NAME easy|hard  seat a computer player, or have one take over for a player who has left
   dismiss NAME        send a computer player away, between games
   start               begin a game with the 2 to 4 players in your room
   look                show the game as you know it

@@ -462,6 +462,8 @@ test "a rejoin that races the last move is told the ending once, whichever comes
 
 // ## Computer players
 
+const under_way = "! A game is already under way in that room.\n"
+
 // Starts game after game in the den, with ann and the computers that she seats, until the order of
 // play is the one that's wanted. Returns her, and what she was told of that start.
 fn start_with_computers(lines: Str, order: Str) -> (Guest, Text) {
@@ -554,7 +556,7 @@ test "anyone can dismiss a computer between games, and nobody else" with scenari
 
     _ = send("ann", "start\n")
     for line in ["dismiss tom", "dismiss uma", "bot uma easy", "bot tom hard"] {
-      expect send("ann", "{line}\n") == "! A game is already under way in that room.\n"
+      expect send("ann", "{line}\n") == under_way
     }
 
     expect send("ann", "help\n").contains("dismiss NAME")
@@ -600,6 +602,61 @@ test "a game against a computer is kept for ten minutes after its person is cut 
     close("ann")
     wait(11m)
     expect is_refused_as_wrong_key("ann", ann.rejoin)
+    expect send("bob", "join den bob\n").contains("Here: bob. ")
+  })
+}
+
+test "a computer can stand in for a player who has left, until that game ends" with scenarios {
+  with_server(() => {
+    guests = start_game_with_keys(["ann", "bob", "cy"])
+    cy = guests.first_where(guest => guest.name == "cy") else panic("cy plays")
+    close("cy")
+    _ = receive("ann")
+    for name in ["cy", "bob", "ann", "di"] { expect send("ann", "bot {name} hard\n") == under_way }
+    _ = send("cy", cy.rejoin + "leave\n")
+    for name in ["ann", "bob"] { _ = receive(name) }
+
+    board = send("ann", "look\n")
+    news = "A computer (hard) takes over for cy.\n"
+    expect send("ann", "bot cy hard\n") == news and receive("bob") == news and receive("cy") == ""
+    expect send("ann", "look\n") == board
+    expect send("bob", "bot cy easy\n") == under_way
+    expect is_refused_as_wrong_key("during", cy.rejoin)
+
+    var told = ""
+    for _ in 0..12 {
+      told += send("ann", "refold A\n")
+      _ = send("bob", "refold A\n")
+    }
+
+    told += send("ann", "refold A\n")
+    expect told.contains("\ncy ") and not told.contains("skipped") and not told.contains("for cy")
+    expect told.contains("Type start to play again.")
+    expect is_refused_as_wrong_key("after", cy.rejoin)
+    expect between(send("ann", "look\n"), "Here: ", ".") is "ann, bob" | "bob, ann"
+    expect send("cy", "join den cy\n").contains("cy sits down.")
+  })
+}
+
+test "a stand-in restarts nobody's three minutes, and only one comes if two ask at once"
+    with scenarios {
+  with_server(() => {
+    [first, second, third] = start_game("den", ["ann", "bob", "cy"]) else panic("three players")
+    _ = send(second, "leave\n")
+    wait(3m)
+    replies =
+      simulate(only: [], () => tasks.map([first, third], name => send(name, "bot {second} easy\n")))
+    expect replies.all(reply => reply.count("takes over") == 1)
+    expect replies.count(reply => reply.contains(under_way)) == 1
+    expect send(third, "skip\n").starts_with("{first}'s turn is skipped.\n{second} ")
+  })
+}
+
+test "a stand-in isn't company" with scenarios {
+  with_server(() => {
+    _ = start_game("den", ["ann", "bob"])
+    _ = send("bob", "leave\n")
+    expect send("ann", "bot bob easy\nleave\n").ends_with("for bob.\nYou have left den.\n")
     expect send("bob", "join den bob\n").contains("Here: bob. ")
   })
 }

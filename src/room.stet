@@ -22,8 +22,14 @@ pub data Message { to: ClientId, text: Text }
 pub data News { messages: List<Message>, result: Result? = none }
 
 // A player who is away lost their connection, and can come back with their key. One who has gone
-// can't, but keeps their seat until the game ends, since their sheets are still in it.
-type Presence = here(ClientId) | away(since: MonotonicTime) | gone | computer(Level)
+// can't, but keeps their seat until the game ends, since their sheets are still in it. Until
+// then, a computer may stand in for them.
+type Presence =
+  | here(ClientId)
+  | away(since: MonotonicTime)
+  | gone
+  | computer(Level)
+  | stand_in(Level)
 
 // `arrived_at` is when their latest connection took the seat, by a join or a rejoin. A computer has
 // no key.
@@ -187,6 +193,16 @@ fn Room.sit_down(edit self, name: Name, key: Text?, presence: Presence) -> List<
   @to_everyone("{newcomer.label()} sits down. {@roll_call()}")
 }
 
+// During a game, it can only stand in. It's never the turn of a player who has gone, so a stand-in
+// has no move to make yet.
+fn Room.seat_computer(edit self, name: Name, level: Level) -> List<Message> {
+  if @game is none { return @sit_down(name, none, :computer(level)) }
+  seat = @players.find_where(player => player.name == name and player.presence is :gone)
+    else fail Refusal.game_under_way
+  @players[seat].presence = :stand_in(level)
+  @to_everyone("A computer ({level.name}) takes over for {name}.\n")
+}
+
 fn Room.dismiss(edit self, name: Str) -> List<Message> {
   if @game is not none { fail Refusal.game_under_way }
   seat = @players.find_where(player => player.name == name and player.presence is :computer(_))
@@ -266,7 +282,7 @@ pub fn Room.rejoin(edit self, client: ClientId, key: Str) -> (List<Message>, Cli
   replaced: ClientId? = match @players[seat].presence {
     :here(previous) => previous
     :away(_) => none
-    :gone | :computer(_) => fail Refusal.wrong_key
+    :gone | :computer(_) | :stand_in(_) => fail Refusal.wrong_key
   }
 
   @players[seat].presence = :here(client)
@@ -307,7 +323,7 @@ pub fn Room.act(edit self, client: ClientId, action: Action) -> News {
   seat = @seat_of(client)
   match action {
     :start => @start()
-    :bot(name, level) => News { messages: @sit_down(name, none, :computer(level)) }
+    :bot(name, level) => News { messages: @seat_computer(name, level) }
     :dismiss(name) => News { messages: @dismiss(name) }
     :look => News { messages: @show_view(seat) }
     :play(move) => @begin_turn(@play(seat, move))
@@ -370,7 +386,7 @@ fn Room.skip(edit self, asker: Seat) -> List<Message> {
   missed_since = match @players[mover].presence {
     :away(since) => min(since, @turn_began)
     :here(_) | :gone => @turn_began
-    :computer(_) => panic("a computer moves as soon as its turn comes")
+    :computer(_) | :stand_in(_) => panic("a computer moves as soon as its turn comes")
   }
 
   kept_since = max(missed_since, @players[asker].arrived_at)
@@ -393,7 +409,8 @@ fn Room.begin_turn(edit self, take messages: List<Message>) -> News {
 
     // Once every person has gone, computers don't play on, and the game runs out like any other.
     move: Move = match @players[mover].presence {
-      :computer(level) if not @is_empty() => computer.choose(level, game, fresh_seed())
+      :computer(level) | :stand_in(level) if not @is_empty() =>
+        computer.choose(level, game, fresh_seed())
       else => :pass
     }
 
