@@ -34,7 +34,7 @@ fn Evening.new() -> Evening {
 
 fn Evening.game(self) -> Game? { game_of_room(@lobby, "den") }
 
-fn move_words(move: Move) -> Text {
+pub fn move_words(move: Move) -> Text {
   match move {
     :insert(letter, depth) => "insert {letter} {depth + 1}"
     :refold(letter) => "refold {letter}"

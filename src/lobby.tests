@@ -238,6 +238,7 @@ test "a line that arrives after the server has decided to hang up does nothing" 
 test "no mix of commands leaves a client, a seat or a room stranded" (seed: u32) {
   lines = [
     "start", "start", "look", "skip", "leave", "quit", "try refold b", "refold a", "insert e 2",
+    "bot rex easy", "bot p0 hard", "bot p1 easy", "dismiss rex",
   ]
   var lobby = Lobby {}, tx = Tx.for_test(), rng = random.new(seed)
   var clients = List.filled_by(4, _ => lobby.connect())
