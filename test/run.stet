@@ -1,5 +1,5 @@
 // Tries the built server on real sockets: 200 players play 50 whole games at once, each with all
-// twelve sheets in the book.
+// twelve sheets in the book. Then one player plays three hard computers.
 import exec
 import net
 import settings
@@ -70,6 +70,27 @@ fn play_in_room(port: net.Port, room: Int) {
   }
 }
 
+// A reply has three computers' moves in it. A busy machine can hold up any one, so this goes by the
+// median.
+fn play_alone(port: net.Port) {
+  var player = Player { socket: net.connect("127.0.0.1", port) }, waits = List<Duration>()
+  player.type_line("join alone ann\nbot rex hard\nbot sid hard\nbot tom hard")
+  for _ in 0..20 {
+    var line = "start"
+    loop {
+      asked_at = Clock.monotonic()
+      player.type_line(line)
+      text = player.read_until(["Your turn", "to play again"])
+      waits.push(Clock.monotonic() - asked_at)
+      if text.contains("snaps shut") { break }
+      line = choose_move(text)
+    }
+  }
+
+  median = waits.sorted()[waits.size / 2]
+  if median > 3 * 20ms { panic("three computers took {median} to move") }
+}
+
 fn main() {
   program = Env.get("PROGRAM") else panic("PROGRAM isn't set")
   port = settings.port("PORT") else panic("PORT isn't set")
@@ -79,6 +100,7 @@ fn main() {
   if Exec.stream(server, :output)?.next() is none { panic("the server didn't start") }
 
   _ = tasks.map_index(rooms, room => play_in_room(port, room))
+  play_alone(port)
 
   // On Windows, :term is a kill.
   stopped = exec.stop(server, :term, 10s)
