@@ -188,7 +188,14 @@ fn Model.rejoin(edit self, game: Game, seat: Int) {
 }
 
 fn Model.take_step(edit self, edit rng: random.Rng) {
-  name = names[rng.below(names.size)]
+  // Left to chance, few players who leave would get a stand-in.
+  leaver = @sitters.first_where(sitter => sitter.chair is :left)?.name
+  name = if leaver is some(gone) and rng.below(2) == 0 {
+    gone
+  } else {
+    names[rng.below(names.size)]
+  }
+
   level = Level.all[rng.below(2)]
   seat = rng.below(max(@sitters.size, 1))
   match (rng.below(30), @sitters.get(seat)?.chair, copy @game) {
@@ -220,5 +227,5 @@ fn Model.take_step(edit self, edit rng: random.Rng) {
 test "with computers about, each connection is sent just what the notes say" (seed: u32) {
   set_time_limit(120s)
   var model = Model { lobby: empty_lobby() }, rng = random.new(seed)
-  for _ in 0..300 { model.take_step(edit rng) }
+  for _ in 0..1000 { model.take_step(edit rng) }
 }
