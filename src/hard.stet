@@ -115,6 +115,7 @@ fn Outlook.guess(self, opening: Opening, caster: Seat) -> Guess {
 }
 
 // What the computer gains by the cast, on average over what its unread pages might say.
+// allow(may-not-terminate): each call of itself fills in one of the guess's two pages
 fn Outlook.gain(edit self, guess: Guess) -> F64 {
   if @gains.get(guess) is some(known) { return known }
   gain = match (guess.target, guess.effect) {

@@ -73,6 +73,10 @@ fn Room.seat_of(self, client: ClientId) -> Seat {
 
 spec fn Room.presence_at(self, seat: Seat) -> Presence? { @players.get(seat)?.presence }
 
+spec fn is_seated_person(presence: Presence?) -> Bool { presence is some(:here(_) | :away(_)) }
+
+spec fn is_computer(presence: Presence?) -> Bool { presence is some(:computer(_) | :stand_in(_)) }
+
 // A game that's under way isn't dealt again, and is put away only after the move that ends it.
 spec fn is_not_cut_short(before: Room, after: Room) -> Bool {
   if before.game is some(game) and not game.is_over() {
@@ -81,13 +85,14 @@ spec fn is_not_cut_short(before: Room, after: Room) -> Bool {
   }
 }
 
-// A game leaves a result when it ends, and only then. It's for the keys of those who hadn't left.
+// A game leaves a result when it ends, and only then. It's for the keys of the people who hadn't
+// left. Three computers could empty the hoard in the step that starts their game.
 spec fn is_result_for_stayers(before: Room, after: Room, made: Result?, leaver: Int?) -> Bool {
-  (made is not none) == (before.game is not none and after.game is none)
+  (made is not none) == ((before.game is not none or Game.new called) and after.game is none)
     and if made is some(Result { room, keys, .. }) {
       room == before.name and every key: Text {
         keys.has(key) == any seat, player in before.players {
-          player.key == key and player.presence is not :gone and seat != leaver
+          player.key == key and is_seated_person(player.presence) and seat != leaver
         }
       }
     }
@@ -213,9 +218,8 @@ fn Room.dismiss(edit self, name: Str) -> List<Message> {
 
 pub fn Room.leave(edit self, client: ClientId) -> News {
   claim before Game.play(_, seat, move) {
-    move is :pass
-      and (old self).presence_at(seat) is some(presence)
-      and (presence is :gone or presence == :here(client))
+    presence = (old self).presence_at(seat)
+    (move is :pass and (presence == :gone or presence == :here(client))) or is_computer(presence)
   }
 
   claim if @game is not none { keeps_seats(old @players, @players, client) }
@@ -260,7 +264,7 @@ pub fn Room.rejoin(edit self, client: ClientId, key: Str) -> (List<Message>, Cli
     @players[seat] == player
       or (succeeds
         and player.key == key
-        and player.presence is not :gone
+        and is_seated_person(player.presence)
         and any Clock.monotonic returned now {
           @players[seat] == Player { ..player, presence: :here(client), arrived_at: now }
         })
@@ -268,7 +272,7 @@ pub fn Room.rejoin(edit self, client: ClientId, key: Str) -> (List<Message>, Cli
 
   // The right key always works. The first match counts, should two keys ever be equal.
   claim if (old @players).find_where(player => player.key == key) is some(owner)
-      and (old @players)[owner].presence is not :gone {
+      and is_seated_person((old @players)[owner].presence) {
     succeeds
       and @players[owner].presence == :here(client)
       and any Clock.monotonic returned now { @players[owner].arrived_at == now }
@@ -295,12 +299,19 @@ pub fn Room.rejoin(edit self, client: ClientId, key: Str) -> (List<Message>, Cli
 
 pub fn Room.act(edit self, client: ClientId, action: Action) -> News {
   // **Nobody moves for me.** A seat's move is the one that its own connection asked for, or else a
-  // pass for a player who has gone, or who is skipped for holding up the game.
+  // pass for a player who has gone, or who is skipped for holding up the game, or a computer's own.
   claim before Game.play(_, mover, played) {
     presence = (old self).presence_at(mover)
     (action == :play(played) and presence == :here(client))
       or (played is :pass and presence == :gone)
       or (played is :pass and action is :skip and has_held_up(old self, mover))
+      or is_computer(presence)
+      or (action is :start and old @game is none)
+  }
+
+  // A start shuffles the seats, and then moves for nobody who is a person.
+  claim before Room.play(room, mover, _) {
+    if action is :start { not is_seated_person(room.presence_at(mover)) }
   }
 
   // **Nobody skips me for their own absence.** A skip moves the game on only for a player whose
@@ -312,7 +323,10 @@ pub fn Room.act(edit self, client: ClientId, action: Action) -> News {
   }
 
   // **Seats.** While a game goes on, no move or skip costs anyone their seat or their key.
-  claim if old @game is not none and @game is not none { @players == old @players }
+  claim if old @game is not none and @game is not none {
+    @players == old @players
+      or (action is :bot(name, level) and is_takeover(old @players, @players, name, level))
+  }
 
   claim is_not_cut_short(old self, self)
   claim if succeeds { is_result_for_stayers(old self, self, result.result, none) }
@@ -329,6 +343,15 @@ pub fn Room.act(edit self, client: ClientId, action: Action) -> News {
     :play(move) => @begin_turn(@play(seat, move))
     :skip => @begin_turn(@skip(seat))
     :preview(move) => News { messages: @show_preview(seat, move) }
+  }
+}
+
+// A computer has taken the seat of the named player, who had gone, and nothing else has changed.
+spec fn is_takeover(before: [Player], after: [Player], name: Name, level: Level) -> Bool {
+  any seat, player in before {
+    player.name == name
+      and player.presence is :gone
+      and after == before.with_item_at(seat, Player { ..player, presence: :stand_in(level) })
   }
 }
 
@@ -397,7 +420,13 @@ fn Room.skip(edit self, asker: Seat) -> List<Message> {
 // Moves for computers and passes for those who have gone, and then shows the next person the board,
 // or ends the game. What they're told of that is added to `messages`.
 fn Room.begin_turn(edit self, take messages: List<Message>) -> News {
+  claim is_not_cut_short(old self, self)
+
   loop {
+    invariant if @game?.is_over() == true and (old @game)?.is_over() == false {
+      any Game.play(played, _, _) returned _ { played.is_over() }
+    }
+
     game = @game else panic("a game is being played")
     if game.is_over() { return @finish(game.fortunes, messages) }
 

@@ -45,6 +45,17 @@ pub fn Treasury.new(edit rng: random.Rng) -> Treasury {
 pub fn Treasury.masked(self) -> Treasury {
   top = @hoard.last_items(hoard_preview)
   buried = Treasure.all.filter(treasure => not @holders.has(treasure) and not top.has(treasure))
+  prove @hoard == @hoard[..@hoard.size - top.size] + top
+  prove every treasure: Treasure { Treasure.all.count(each => each == treasure) == 1 }
+  prove every treasure: Treasure {
+    top.count(each => each == treasure) <= @hoard.count(each => each == treasure)
+  }
+
+  prove every treasure: Treasure {
+    buried.count(each => each == treasure)
+      == if @holders.has(treasure) or top.has(treasure) { 0 } else { 1 }
+  }
+
   Treasury { hoard: buried + top, holders: @holders }
 }
 
