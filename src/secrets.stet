@@ -1,5 +1,6 @@
-// Proves that what a player is shown doesn't depend on the pages that they may not read. Nothing
-// calls this code. Each function does one thing in two games that differ only in such pages.
+// Proves that what a player is shown, and what a computer chooses, doesn't depend on what's hidden
+// from them. Nothing calls this code. Each function does one thing in two games that differ only
+// in that.
 part of room
 
 import ./book { Book }
@@ -157,4 +158,29 @@ pub fn move_keeps_secrets(
   }
 
   proof_only(first == second)
+}
+
+// The two games may also differ in the hoard below its top three, and in the frights to come.
+spec fn games_seem_alike(a: Game, b: Game, viewer: Seat) -> Bool {
+  books_look_alike(a.book, b.book, viewer)
+    and sheets_look_alike(a.loose, b.loose, viewer)
+    and a.fortunes.players == b.fortunes.players
+    and a.fortunes.treasury.looks_like(b.fortunes.treasury)
+    and identical(a.fortunes.warded, b.fortunes.warded)
+    and a.turns_taken == b.turns_taken
+}
+
+// **A computer never cheats.** Given the same luck of its own, it makes the same move in both.
+pub fn computer_never_cheats(level: Level, a: Game, b: Game, seed: u64) -> Bool {
+  proved require games_seem_alike(a, b, a.current_seat())
+
+  claim result
+
+  first = a.masked(a.current_seat())
+  second = b.masked(b.current_seat())
+  prove identical(first.book, second.book)
+  prove identical(first.loose, second.loose)
+  prove identical(first.fortunes, second.fortunes)
+  prove identical(first, second)
+  computer.choose(level, a, seed) == computer.choose(level, b, seed)
 }

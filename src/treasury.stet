@@ -59,6 +59,11 @@ pub fn Treasury.masked(self) -> Treasury {
   Treasury { hoard: buried + top, holders: @holders }
 }
 
+// Whether the two differ at most in the hoard below its top three.
+pub spec fn Treasury.looks_like(self, other: Treasury) -> Bool {
+  identical(@holders, other.holders) and @hoard.last_items(3) == other.hoard.last_items(3)
+}
+
 pub fn Treasury.holder(self, treasure: Treasure) -> Seat? { @holders.get(treasure) }
 
 pub fn Treasury.held_by(self, seat: Seat) -> List<Treasure> {
