@@ -1,7 +1,7 @@
 // Computer players.
 import random
 import ./easy
-import ./game { Game, Move }
+import ./game { Game, Move, could_be_typed }
 import ./hard
 
 pub type Level = easy | hard
@@ -9,6 +9,9 @@ pub type Level = easy | hard
 // The move that a computer makes for the seat whose turn it is. Its strategy gets only what that
 // seat knows. The seed mustn't come from the game's own generator, which decides the frights.
 pub fn choose(level: Level, game: Game, seed: u64) -> Move uses nothing {
+  // **Fair moves.** A computer makes only moves that a person could, so it never passes.
+  claim could_be_typed(game, result)
+
   known = game.masked(game.current_seat())
   var rng = random.new(seed)
   match level {

@@ -1,10 +1,12 @@
 // The easy computer, which takes the best sure thing, and otherwise moves at random.
 import random
 import ./book { Spell }
-import ./game { Game, Move }
+import ./game { Game, Move, could_be_typed }
 import ./treasury { hoard_preview }
 
 pub fn choose(game: Game, edit rng: random.Rng) -> Move {
+  claim could_be_typed(game, result)
+
   moves = game.possible_moves()
 
   // The first of equal ones is at the lowest opening.

@@ -50,6 +50,10 @@ pub fn Game.new(players: PlayerCount, seed: u64) -> Game {
 // The game as one seat knows it. The pages that they can't read, the order of the hoard below its
 // top and the frights to come are replaced by fillers, which are the same whatever the truth is.
 pub fn Game.masked(self, viewer: Seat) -> Game {
+  claim every move: Move {
+    if could_be_typed(result, move) { could_be_typed(self, move) }
+  }
+
   Game {
     book: @book.masked(viewer),
     loose: @loose.map(sheet => sheet.masked(viewer)),
@@ -84,6 +88,8 @@ pub data Fright { letter: Char, from: Int, to: Int }
 
 // All that a person could do on this turn, with the casts in the order of their openings.
 pub fn Game.possible_moves(self) -> List<Move> {
+  claim every move in result { could_be_typed(self, move) }
+
   var moves = List<Move>()
   for sheet in @loose {
     if sheet.scribe != @current_seat() { continue }
@@ -229,6 +235,11 @@ spec fn is_possible(game: Game, seat: Seat, move: Move) -> Bool {
       0 < opening < 2 * sheets.size and not game.book.spent.has(pair_at(game.book, opening))
     :pass => true
   }
+}
+
+// Whether a person whose turn it was could make the move. Nobody can ask to pass.
+pub spec fn could_be_typed(game: Game, move: Move) -> Bool {
+  move is not :pass and is_possible(game, game.current_seat(), move)
 }
 
 // ## What each move should do

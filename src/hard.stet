@@ -4,7 +4,7 @@
 import random
 import ./book { Book, Opening, Spell }
 import ./deck { copies_of_effect, copies_of_target }
-import ./game { Game, Move, max_turns }
+import ./game { Game, Move, could_be_typed, max_turns }
 import ./magic { Fortunes }
 import ./page { Effect, Page, Seat, Target }
 
@@ -25,6 +25,8 @@ type Outlook {
 }
 
 pub fn choose(game: Game, edit rng: random.Rng) -> Move {
+  claim could_be_typed(game, result)
+
   var outlook = Outlook(game), moves = game.possible_moves()
 
   // This settles ties, so that it's harder to read its pages from its moves.

@@ -25,6 +25,7 @@ claim never uses page.Page.open except [room.Room.play]
 // **Turns.** These two have claims about whose move they make, and there's no other way to make
 // one.
 claim never uses game.Game.play except [room.Room.act, room.Room.leave]
+claim never uses game.Game.play except [room.Room.play]
 
 data Options is cli.Cli {
   listen: net.Address,  // where players connect

@@ -77,6 +77,27 @@ spec fn is_seated_person(presence: Presence?) -> Bool { presence is some(:here(_
 
 spec fn is_computer(presence: Presence?) -> Bool { presence is some(:computer(_) | :stand_in(_)) }
 
+// **Computers' moves.** A computer's seat makes the move that was chosen for this game at its
+// level, with luck of its own. But once every person has gone, it doesn't play on.
+spec fn is_computers_own(room: Room, seat: Seat, move: Move) -> Bool {
+  if room.presence_at(seat) is some(:computer(level) | :stand_in(level)) {
+    if room.players.any(player => is_seated_person(player.presence)) {
+      last computer.choose(chosen_level, position, seed) returned chosen
+        and chosen == move
+        and chosen_level == level
+        and identical(room.game, some(position))
+        and last fresh_seed returned seed
+    } else {
+      move is :pass
+    }
+  }
+}
+
+// Between commands, a game never waits for a computer, or for a player who has gone.
+spec fn waits_for_person(room: Room) -> Bool {
+  if room.game is some(game) { is_seated_person(room.presence_at(game.current_seat())) }
+}
+
 // A game that's under way isn't dealt again, and is put away only after the move that ends it.
 spec fn is_not_cut_short(before: Room, after: Room) -> Bool {
   if before.game is some(game) and not game.is_over() {
@@ -209,6 +230,9 @@ fn Room.seat_computer(edit self, name: Name, level: Level) -> List<Message> {
 }
 
 fn Room.dismiss(edit self, name: Str) -> List<Message> {
+  // Nobody can dismiss a person.
+  claim every player in old @players { @players.has(player) or player.presence is :computer(_) }
+
   if @game is not none { fail Refusal.game_under_way }
   seat = @players.find_where(player => player.name == name and player.presence is :computer(_))
     else fail Refusal.no_such_computer
@@ -222,6 +246,8 @@ pub fn Room.leave(edit self, client: ClientId) -> News {
     (move is :pass and (presence == :gone or presence == :here(client))) or is_computer(presence)
   }
 
+  claim before Room.play(room, seat, move) { is_computers_own(room, seat, move) }
+  claim if waits_for_person(old self) { waits_for_person(self) }
   claim if @game is not none { keeps_seats(old @players, @players, client) }
   claim is_not_cut_short(old self, self)
   claim is_result_for_stayers(
@@ -313,6 +339,9 @@ pub fn Room.act(edit self, client: ClientId, action: Action) -> News {
   claim before Room.play(room, mover, _) {
     if action is :start { not is_seated_person(room.presence_at(mover)) }
   }
+
+  claim before Room.play(room, mover, played) { is_computers_own(room, mover, played) }
+  claim if waits_for_person(old self) { waits_for_person(self) }
 
   // **Nobody skips me for their own absence.** A skip moves the game on only for a player whose
   // present connection has had its seat for the last three minutes.
