@@ -12,6 +12,22 @@ Games and results are kept in memory, so a restart loses them. The server keeps 
 
 The server is for friendly company. It has no accounts, passwords or encryption, and anyone who knows a room's name can sit down there or flood it, so pick a name that's hard to guess.
 
+## Playing alone
+    join den ann
+    bot rex easy
+    start
+
+`bot NAME easy` or `bot NAME hard` seats a computer, which counts among the two to four players. It stays until someone types `dismiss NAME` between games, or no person is left in the room. During a game, `bot` with the name of a player who has left has a computer play their seat for the rest of that game.
+
+A computer knows only what a person in its seat would. Easy casts the best spell that it's sure of, and otherwise moves at random. Hard also sets up spells, spoils those that others could cast, and weighs the pages that it can't read.
+
+| One hard computer against | Its wins in 1,000 games |
+|-|-|
+| one easy computer | 91% |
+| three easy computers | 54% |
+
+It had each seat equally often, and a shared win counts as its share. On the built server, three hard computers in a row took 1.3 ms to move, and at most 3.2 ms in 1,000 games.
+
 ## The game
 Twelve sheets are dealt out equally, and each player's first one starts in the book. A sheet has a target and an effect on its outside, and another pair on its inside. The sheets lie one inside another, so except at the center, a spell takes its target from one sheet and its effect from the next.
 
@@ -68,26 +84,35 @@ The proofs are about games and rooms, and about calls that don't panic. Reading 
 
 **Secrets** (src/secrets.stet)
 - A page gives its words to a viewer exactly when they contributed it or it has been opened.
-- Changing the pages that a player may not read changes nothing in the board and hand that they're shown, or in the reply to their `try`, even if it's a refusal. The two methods that draw those address them only to that player's connection, and nothing else in the program asks a page for its words, except a cast.
+- Changing the pages that a player may not read changes nothing in the board and hand that they're shown, or in the reply to their `try`, even if it's a refusal. The two methods that draw those address them only to that player's connection, and nothing else in the program asks a page for its words, except a cast and a computer's choice of move.
 - Nor does it change whether anyone's move is refused, or why, or the move's report, unless the changed pages are the ones cast.
 - That the room's other messages don't depend on secret pages in some other way is only tested. Nothing checks how long a reply takes.
 
 **Turns**
 - The game accepts a move exactly when it's that seat's turn, the game isn't over and the move is possible, which a second cast of the same two pages never is. It uses up one of at most 36 turns. That a room hands each move to its game, and keeps the result, is only tested.
 - A refused move, a `look` and a `try` change nothing in the room.
-- A room makes a seat's move only when that seat's connection asks for it, and otherwise only passes for a player who has left or is skipped. A skip needs three minutes since the turn began or the player was cut off. Noting those two times is only tested.
+- A room makes a person's move only when their connection asks for it, and otherwise only passes for one who has left or is skipped. A skip needs three minutes since the turn began or the player was cut off. Noting those two times is only tested.
 - A skip also needs three minutes since the asker's own latest `rejoin`, which no other player's `rejoin` changes. The server can't see an outage that a connection survives, so that counts as waiting.
 - While a game goes on, each player keeps their seat and their key, even if they're cut off or skipped. `rejoin` gives the seat back for that key, unless they've left, and for no other key.
 - A room never deals again during a game, or ends one early.
 
 **Results**
-- A room makes a result when its game ends, and only then. It has that room's name, and the keys of exactly the players who hadn't left.
+- A room makes a result when its game ends, and only then. It has that room's name, and the keys of exactly the people who hadn't left.
 - A search for a result finds only one that has that room and key, and is under ten minutes old. That it finds the latest, the result's wording and time, and what `rejoin` does with it are only tested.
+
+**Computers**
+- Given the same luck of its own, a computer chooses the same move whatever is on others' unopened pages, in the hoard below its top three, or in the frights to come (src/secrets.stet). Its luck is drawn afresh for each move, and not from the game's.
+- Its choice is a move that a person in its seat could make, and never a pass. The room makes just that move, at that computer's level, as long as a person has a seat. After that it only passes.
+- No move, `start` or `leave` ends with a game waiting for a computer.
+- During a game, a computer gets a seat only by a `bot` that names a player who has left, and no key gets that seat back. `dismiss` never removes a person.
+- The proofs under Secrets cover a computer's pages as they do anyone's. Its moves can hint at them, as a person's can.
 
 ## What's only tested
 - Whole random games agree with a model that handles a row of paper pages, in which moves are allowed, the order of the pages and who can read each.
-- Over whole games with moves out of turn, previews, skips and rejoins, each connection is sent its own player's view, and no other player's key. Each step is taken again with the recipient's hidden pages rewritten, and has to send them the same text (src/evening.tests).
+- Over whole games between people, with moves out of turn, previews, skips and rejoins, each connection is sent its own player's view, and no other player's key. Each step is taken again with the recipient's hidden pages rewritten, and has to send them the same text (src/evening.tests).
 - Over many short games in one room, every `rejoin` and `skip` is told what a plain model says, and a result is the ending and nothing more (src/absences.tests).
+- As people, computers and stand-ins come and go, each connection is sent exactly what a plain model says (src/company.tests).
+- Easy's choices are those that a plain model allows, and are about equally likely (src/easy.tests). Hard wins at least 70% of 1,000 games against one easy computer, and 35% against three (src/computer.tests). The test of their speed only looks at the median.
 - Among thousands of games that are deserted, rejoined and left to expire, those that are kept are the ones that a plain model keeps (src/lobby.tests).
 - Every deal has the whole deck, any page or treasure can be anywhere, and each order of play is about equally likely. No two of 2,000 rooms get the same deal or key. A game's deal and frights come from a fresh 64-bit seed, by a generator that isn't cryptographic, and nothing checks how hard that is to work out.
 - The wording, and that a game goes on to its end when players leave.
