@@ -249,6 +249,12 @@ pub fn Room.leave(edit self, client: ClientId) -> News {
   claim before Room.play(room, seat, move) { is_computers_own(room, seat, move) }
   claim if waits_for_person(old self) { waits_for_person(self) }
   claim if @game is not none { keeps_seats(old @players, @players, client) }
+  claim if @game is not none {
+    every seat, player in old @players {
+      if is_computer(@presence_at(seat)) { is_computer(player.presence) }
+    }
+  }
+
   claim is_not_cut_short(old self, self)
   claim is_result_for_stayers(
     old self,
@@ -337,7 +343,9 @@ pub fn Room.act(edit self, client: ClientId, action: Action) -> News {
 
   // A start shuffles the seats, and then moves for nobody who is a person.
   claim before Room.play(room, mover, _) {
-    if action is :start { not is_seated_person(room.presence_at(mover)) }
+    if action is :start {
+      is_permutation(room.players, old @players) and not is_seated_person(room.presence_at(mover))
+    }
   }
 
   claim before Room.play(room, mover, played) { is_computers_own(room, mover, played) }
