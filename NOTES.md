@@ -1,7 +1,7 @@
 # Notes
 
 ## Open questions about the spec
-None.
+- Is it right to refuse `try cast` where the asker's board shows a `?`? The ticket for `try cast` gives no such refusal, but an answer would let anyone read every page for free, against rule 4. So it's refused, even if only one of the two pages is unknown.
 
 ## Rules that must always hold
 1. A sheet's four pages always move together, and no sheet is lost or copied.
@@ -18,6 +18,9 @@ None.
 12. A computer never cheats. Its choice depends on nothing that a person in its seat couldn't know: not others' unopened pages, the hoard below its top three, or a fright to come.
 13. A computer's unopened pages are as secret as anyone's, even from whoever seated it.
 14. A computer makes only moves that a person could, and never for a person who still has their seat.
+15. Trying a move changes nothing, and nobody else hears of it.
+16. What a try says would happen is what that cast would do, if I made it at that moment.
+17. A try tells me nothing that's hidden from me: not others' unopened pages, the hoard below its top three, or a fright to come.
 
 ## Other rules that a player would notice
 SPEC.md is a short brief, so README.md gives the spells, the treasures and the end of the game.
@@ -34,6 +37,9 @@ SPEC.md is a short brief, so README.md gives the spells, the treasures and the e
 - Wards don't stack, and one is used up only when it saves a treasure. A caster can't rob themselves.
 - A page that has been opened stays known wherever its sheet goes. The covers are as secret as any other page.
 - Everyone sees the top three treasures of the hoard.
+- `try cast` works on anyone's turn, with the asker as the caster. It's refused as `cast` is for an opening that doesn't exist or is spent, and otherwise with `You can only try a cast if you know both of its pages.` unless the asker can read both.
+- A tried cast names only the hoard's top three treasures, even when a fourth is the last and could be worked out. Whoever would get a further one has `?` for their score, with no brackets.
+- A tried cast says that it would end the game only if it would empty the hoard, and not because it's the last turn.
 - Names of rooms and players are 1 to 16 ASCII letters or digits. Case never matters.
 - Nobody can join a room during its game, or watch it.
 - A player who types `leave` or `quit` during a game is out for good, and their turns are skipped unless a computer stands in. Their sheets and treasures stay in play, and they can still win.
