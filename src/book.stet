@@ -97,6 +97,15 @@ pub spec fn Opening.spell(self) -> Spell {
   Spell { target: @left.written(), effect: @right.written(), scribe: @left.scribe }
 }
 
+// The spell, if the viewer can read both of its pages.
+pub fn Opening.spell_seen_by(self, viewer: Seat) -> Spell? {
+  Spell {
+    target: try @left.seen_by(viewer),
+    effect: try @right.seen_by(viewer),
+    scribe: @left.scribe,
+  }
+}
+
 pub fn Book.is_spent(self, number: Int) -> Bool {
   opening = @opening(number)
   @spent.has((opening.left.id, opening.right.id))

@@ -1,6 +1,5 @@
 // The easy computer, which takes the best sure thing, and otherwise moves at random.
 import random
-import ./book { Spell }
 import ./game { Game, Move, could_be_typed }
 import ./treasury { hoard_preview }
 
@@ -21,13 +20,7 @@ pub fn choose(game: Game, edit rng: random.Rng) -> Move {
 fn sure_rise(game: Game, move: Move) -> Int? {
   :cast(number) = move else return none
   seat = game.current_seat()
-  opening = game.book.opening(number)
-  spell = Spell {
-    target: try opening.left.seen_by(seat),
-    effect: try opening.right.seen_by(seat),
-    scribe: opening.left.scribe,
-  }
-
+  spell = try game.book.opening(number).spell_seen_by(seat)
   var after = copy game.fortunes
   hits = after.resolve(spell, seat)
   if hits.count(hit => hit.outcome is :gained(_)) > hoard_preview { return none }

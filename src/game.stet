@@ -2,6 +2,7 @@
 import random
 import ./book { Book, Spell }
 import ./deck
+import ./forecast { Forecast }
 import ./magic { Fortunes, Hit, PlayerCount }
 import ./page { PageId, Seat }
 import ./refusal { Refusal }
@@ -164,8 +165,8 @@ pub fn Game.play(edit self, seat: Seat, move: Move) -> Event fails Refusal {
   event
 }
 
-// The book as a move would leave it, which a player may work out at any time. A cast can't be
-// tried, since that would show its pages.
+// The book as an insert or a refold would leave it, which a player may work out at any time. The
+// book after a cast would give away its pages and its fright, so a cast has a forecast instead.
 pub fn Game.preview(self, seat: Seat, move: Move) -> Book {
   claim if move is :cast(_) { fails }
 
@@ -177,6 +178,16 @@ pub fn Game.preview(self, seat: Seat, move: Move) -> Book {
   }
 
   trial.book
+}
+
+// What a cast would do if this seat made it now, whoever's turn it is. They have to know both
+// pages, or trying each opening would read them the whole book.
+pub fn Game.forecast(self, caster: Seat, opening: Int) -> Forecast {
+  require caster < @fortunes.players
+
+  @check_castable(opening)
+  spell = @book.opening(opening).spell_seen_by(caster) else fail Refusal.unknown_pages
+  Forecast(@fortunes, spell, caster)
 }
 
 fn Game.insert(edit self, seat: Seat, letter: Char, depth: Int) -> Event {
@@ -193,9 +204,13 @@ fn Game.refold(edit self, letter: Char) -> Event {
   :refolded(letter)
 }
 
-fn Game.cast(edit self, caster: Seat, opening: Int) -> Casting {
+fn Game.check_castable(self, opening: Int) {
   if not @book.has_opening(opening) { fail Refusal.no_such_opening }
   if @book.is_spent(opening) { fail Refusal.spent }
+}
+
+fn Game.cast(edit self, caster: Seat, opening: Int) -> Casting {
+  @check_castable(opening)
   spell = @book.open(opening)
   hits = @fortunes.resolve(spell, caster)
   fright = if spell.effect.is_strong { @frighten() } else { none }

@@ -78,6 +78,27 @@ test "each kind of bad move is refused" {
   expect game.play(1, :cast(2)) fails :spent
 }
 
+test "a forecast is refused as the cast is, but not for being out of turn" {
+  var game = game_of(:gift)
+  expect game.forecast(1, each(-1, 0, 4)) fails :no_such_opening
+  expect game.forecast(1, 2).spell == Spell { target: :caster, effect: :gift, scribe: 1 }
+  _ = game.play(0, :cast(2))
+  expect game.forecast(each(0, 1), 2) fails :spent
+}
+
+// The openings are A2|B1, B2|B3 and B4|A3.
+test "a forecast needs both pages to be the caster's own or opened" {
+  var game = game_of(:gift)
+  expect game.forecast(0, each(1, 2, 3)) fails :unknown_pages
+  expect game.forecast(1, each(1, 3)) fails :unknown_pages
+
+  // Then they're A2|B3, B4|B1 and B2|A3, with B2 and B3 opened.
+  _ = game.play(0, :cast(2))
+  _ = game.play(1, :refold('B'))
+  expect game.forecast(0, each(1, 3)).spell.effect == :gift
+  expect game.forecast(0, 2) fails :unknown_pages
+}
+
 test "a strong spell sends any one sheet to any other depth" {
   effect = each(Effect.bounty, :curse, :plunder)
   var nests = Set<Text>()

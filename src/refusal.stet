@@ -24,4 +24,5 @@ pub table Refusal  | message: Str {
   no_such_depth    | "The depth has to be from 1, the cover, to one past the innermost sheet."
   no_such_opening  | "The book has no opening with that number."
   spent            | "Those two pages have already been cast together."
+  unknown_pages    | "You can only try a cast if you know both of its pages."
 }
