@@ -84,6 +84,7 @@ expect parse("insert cd 1") fails :move_usage
 expect parse("cast -1") fails :move_usage
 expect parse("cast 99999999999999999999") fails :move_usage
 expect parse("rejoin den") fails :rejoin_usage
+expect parse("try cast 3") == :act(:preview(:cast(3)))
 expect parse("try look") fails :preview_usage
 expect parse("pass") fails :unknown_command
 expect parse("Bot Rex HARD") == :act(:bot("rex", :hard))

@@ -175,7 +175,10 @@ fn Evening.check_view(self, guest: Guest, text: Str, own_step: Step?) {
   }
 
   view = screen.board(game, @order, seat) + prompt
-  if own_step is some(:try_out(move)) {
+  if own_step is some(:try_out(:cast(opening))) {
+    words = screen.forecast_words(game.forecast(seat, opening), opening, @order, seat)
+    expect text == "If you did that:\n{words}"
+  } else if own_step is some(:try_out(move)) {
     expect text == "If you did that:\n" + screen.pages(game.preview(seat, move), @order, seat)
   } else if own_step == :say("look") {
     expect text == view

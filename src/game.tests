@@ -36,12 +36,13 @@ pub fn staged(fortunes: Fortunes, spells: [(Target, Effect)], opened: [Int]) -> 
     )
   )
   for number in opened { expect book.open(number).effect == spells[number - 1].1 }
-  Game {
-    book: Book(book.sheets),
-    loose: game_of(:gift).loose[last / 2 - 2..],
-    fortunes,
-    rng: random.new(0),
-  }
+  with_book(fortunes, book)
+}
+
+// Seat 0 is to move, and the book is as given, with nothing spent.
+pub fn with_book(fortunes: Fortunes, book: Book) -> Game {
+  loose = game_of(:gift).loose[book.sheets.size - 2..]
+  Game { book: Book(book.sheets), loose, fortunes, rng: random.new(0) }
 }
 
 pub fn with_loose(game: Game, take loose: List<Sheet>) -> Game { Game { ..game, loose } }

@@ -18,6 +18,7 @@ pub const help = """
   refold SHEET        turn any sheet in the book inside out
   cast OPENING        open the book there, and cast what its two pages say
   try MOVE            see the book as an insert or a refold would leave it, for free
+  try cast OPENING    see what a cast would do, for free, if you know both its pages
   skip                skip the turn of a player who has kept you for three minutes
   rejoin ROOM KEY     get your seat back after your connection drops
   leave               give up your seat

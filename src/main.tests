@@ -96,13 +96,17 @@ test "a cast is what its pages' scribe saw there, and the other player learns ju
   })
 }
 
+const unknown_pages = "! You can only try a cast if you know both of its pages.\n"
+
 test "trying a move shows its result to that player alone, and changes nothing" with scenarios {
   with_server(() => {
     [first, second] = start_game("den", ["ann", "bob"]) else panic("two players")
     before = send(second, "look\n")
     expect send(second, "try insert d 1\n").contains("center: 1:D 2:A 3:B\n")
     expect send(second, "try insert c 1\n") == "! That sheet isn't in your hand.\n"
-    expect send(second, "try cast 1\n").starts_with("! You can try an insert or a refold")
+    expect send(second, "try cast 1\n") == unknown_pages
+    expect send(second, "try cast 2\n")
+      .starts_with("If you did that:\n{second} opens the book at 2")
     expect send(second, "look\n") == before
     expect receive(first) == ""
 
@@ -120,10 +124,33 @@ test "a player who tries a move out of turn sees their own pages" with scenarios
   })
 }
 
+test "a try of a cast is refused as the cast is, and a malformed try is explained" with scenarios {
+  with_server(() => {
+    gather("attic", ["cy"])
+    expect send("cy", "try cast 1\n") == "! No game is being played.\n"
+
+    [first, second] = start_game("den", ["ann", "bob"]) else panic("two players")
+    for line in ["try cast 0", "try cast 99"] {
+      expect send(first, "{line}\n") == "! The book has no opening with that number.\n"
+    }
+
+    for line in ["try", "try cast", "try cast x", "try look"] {
+      expect send(first, "{line}\n")
+        == "! You can try any move, as in try refold A or try cast 3.\n"
+    }
+
+    // A fright swaps the two sheets, so it can take a second cast to leave opening 1 spent.
+    if send(first, "cast 1\n").contains("shrieks") { _ = send(second, "cast 1\n") }
+    expect send(first, "look\n").contains("spent\n")
+    expect send(first, "try cast 1\n") == "! Those two pages have already been cast together.\n"
+  })
+}
+
 test "the server explains itself, and quit hangs up" with scenarios {
   with_server(() => {
     gather("den", ["ann", "bob"])
     expect send("ann", "help\n").contains("refold SHEET")
+    expect send("ann", "help\n").contains("try cast OPENING")
     expect send("ann", "rules\n").contains("PLUNDER  x1  the caster takes the target's dearest")
     reply = write_bytes("ann", "quit\nhelp\n", 1s)
     expect reply.bytes() == "The book sighs with relief.\n" and reply.is_closed()

@@ -175,12 +175,13 @@ fn Room.show_preview(self, seat: Seat, move: Move) -> List<Message> {
 
   game = @game else fail Refusal.no_game
   :here(client) = @players[seat].presence else return []
-  [
-    Message {
-      to: client,
-      text: "If you did that:\n" + screen.pages(game.preview(seat, move), @names(), seat),
-    },
-  ]
+  outcome = if move is :cast(opening) {
+    screen.forecast_words(game.forecast(seat, opening), opening, @names(), seat)
+  } else {
+    screen.pages(game.preview(seat, move), @names(), seat)
+  }
+
+  [Message { to: client, text: "If you did that:\n" + outcome }]
 }
 
 spec fn is_for_seat(messages: [Message], room: Room, seat: Seat) -> Bool {

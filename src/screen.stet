@@ -2,6 +2,7 @@
 import unicode
 import ./book { Book, Spell }
 import ./command { Name }
+import ./forecast { Forecast, Score }
 import ./game { Casting, Event, Game, max_turns }
 import ./magic { Fortunes, Hit }
 import ./page { Effect, Page, Seat, Target }
@@ -88,6 +89,37 @@ pub fn board(game: Game, names: [Name], viewer: Seat) -> Text {
     + hand(game.loose, viewer)
 }
 
+pub fn forecast_words(forecast: Forecast, opening: Int, names: [Name], caster: Seat) -> Text {
+  var text = spell_line(forecast.spell, opening, names[caster])
+  for foreseen in forecast.hits {
+    text.add(match foreseen {
+      :known(hit) => "  {hit_words(hit, names, caster)}\n"
+      :blind_gift(seat) => "  {names[seat]} receives a treasure.\n"
+    })
+  }
+
+  if forecast.spell.effect.is_strong {
+    text.add("  The book would shriek, and a sheet would bolt.\n")
+  }
+
+  scores = List.filled_by(names.size, seat => "{names[seat]} {score_words(forecast.scores[seat])}")
+  text.add("Scores: {scores.join(", ")}.\n")
+  if forecast.empties_hoard { text.add("That would empty the hoard, and end the game.\n") }
+  text
+}
+
+fn score_words(score: Score) -> Text {
+  after = score.after else return "?"
+  change = after - score.now
+  if change == 0 {
+    "{after}"
+  } else if change > 0 {
+    "{after} (+{change})"
+  } else {
+    "{after} ({change})"
+  }
+}
+
 // ## What everyone sees
 
 fn standings(fortunes: Fortunes, names: [Name]) -> Text {
@@ -120,10 +152,12 @@ pub fn narration(event: Event, names: [Name], mover: Seat) -> Text {
   }
 }
 
+fn spell_line(spell: Spell, opening: Int, caster: Name) -> Text {
+  "{caster} opens the book at {opening}: {spell.target.name} | {effect_word(spell.effect)}\n"
+}
+
 fn casting_words(casting: Casting, names: [Name], caster: Seat) -> Text {
-  Spell { target, effect, .. } = casting.spell
-  var text = "{names[caster]} opens the book at {casting.opening}: "
-  text.add("{target.name} | {effect_word(effect)}\n")
+  var text = spell_line(casting.spell, casting.opening, names[caster])
   for hit in casting.hits { text.add("  {hit_words(hit, names, caster)}\n") }
   if casting.fright is some(fright) {
     text.add("  The book shrieks! Sheet {fright.letter} bolts ")

@@ -90,11 +90,10 @@ fn transcript(take game: Game, seed: u32, viewer: Seat) -> (Text, Game) {
   var rng = random.new(seed), text = ""
   while not game.is_over() {
     text.add(board(game, names, viewer))
-    preview = (pages(
-      game.preview(viewer, random_move(game, edit rng)),
-      names,
-      viewer,
-    )) catch refusal {
+    preview = match random_move(game, edit rng) {
+      :cast(opening) => forecast_words(game.forecast(viewer, opening), opening, names, viewer)
+      move => pages(game.preview(viewer, move), names, viewer)
+    } catch refusal {
       "{refusal.message}"
     }
 

@@ -1,0 +1,191 @@
+// Players try casts in games that are laid out by hand.
+import ./book { Book, Spell }
+import ./command { Name }
+import ./game { Game, with_book }
+import ./lobby { Lobby, empty_lobby, enter_line, set_game_of_room }
+import ./magic { Fortunes }
+import ./page { Effect, Seat, Target }
+import ./room { ClientId }
+import ./sheet { Sheet }
+import ./treasury { Treasure, holding, with_top }
+
+const names: List<Name> = ["ann", "bob", "cy", "di"]
+const ann = 0
+const bob = 1
+
+// A room whose order of play is that of `names`.
+type Den { lobby: Lobby, clients: List<ClientId> }
+
+fn Den.new(game: Game) -> Den {
+  players = names[..game.fortunes.players]
+  loop {
+    var lobby = empty_lobby()
+    clients = players.map(_ => lobby.connect())
+    for seat, name in players { enter_line(edit lobby, clients[seat], "join den {name}") }
+    enter_line(edit lobby, clients[0], "start")
+    told = clients.map(client => lobby.take_output(client).text)
+    if told[0].contains("The order of play is {players.join(", ")}.") {
+      set_game_of_room(edit lobby, "den", game)
+      return Den { lobby, clients }
+    }
+  }
+}
+
+// Returns what each seat is sent.
+fn Den.enter(edit self, seat: Seat, line: Str) -> List<Text> {
+  enter_line(edit @lobby, @clients[seat], line)
+  @clients.map(client => @lobby.take_output(client).text)
+}
+
+fn Den.boards(edit self) -> List<Text> {
+  List.filled_by(@clients.size, seat => @enter(seat, "look")[seat])
+}
+
+// Returns the reply, and checks that nobody else is sent anything or sees any change.
+fn Den.try_cast(edit self, seat: Seat, opening: Int) -> Text {
+  before = @boards()
+  sent = @enter(seat, "try cast {opening}")
+  for other, text in sent { expect other == seat or text == "" }
+  expect @boards() == before
+  sent[seat]
+}
+
+// The two pages of an opening, as that seat's board has them.
+fn Den.row(edit self, seat: Seat, opening: Int) -> Text {
+  for row in @boards()[seat].lines().map(line => line.words().list()) {
+    if row is [number, _, _, left, "|", right, ..] and number == "{opening}" {
+      return "{left} | {right}"
+    }
+  }
+
+  panic("the board has no opening {opening}")
+}
+
+// A sheet for each scribe, from the cover to the center, with the one spell on every face.
+fn book_of(scribes: [Seat], target: Target, effect: Effect) -> Book {
+  Book(
+    List.filled_by(
+      scribes.size,
+      depth => Sheet(Char(u8('A' + depth)), scribes[depth], (target, effect), (target, effect)),
+    )
+  )
+}
+
+const usual_top: List<Treasure> = [:thimble, :slipper, :key]
+
+fn ladder_and_pearl() -> Fortunes {
+  Fortunes(2, with_top(holding([[:ladder], [:pearl]]), usual_top))
+}
+
+test "a tried gift is told to the asker alone, and can then be cast" {
+  var den = Den(with_book(ladder_and_pearl(), book_of([ann, ann], :caster, :gift)))
+  expect den.row(ann, 1) == "caster* | gift*"
+  expect den.try_cast(ann, 1) == """
+    If you did that:
+    ann opens the book at 1: caster | gift
+      ann receives the Moon Thimble (1).
+    Scores: ann 6 (+3), bob 5.
+
+    """
+
+  expect den.enter(ann, "cast 1")[bob].contains("\n  ann  6  ")
+}
+
+test "a strong spell can be tried again and again, and no sheet moves" {
+  // Bob's page at opening 3 was opened while his sheet was at the center.
+  var book = book_of([ann, bob], :caster, :bounty)
+  _ = book.open(2)
+  book.move(1, 0)
+  var den = Den(with_book(ladder_and_pearl(), book))
+  expect den.row(ann, 3) == "caster* | BOUNTY"
+  var untried = copy den
+  for _ in 0..5 {
+    expect den.try_cast(ann, 3) == """
+      If you did that:
+      ann opens the book at 3: caster | BOUNTY
+        ann receives the Moon Thimble (1).
+        ann receives the Ember Slipper (2).
+        The book would shriek, and a sheet would bolt.
+      Scores: ann 8 (+5), bob 5.
+
+      """
+  }
+
+  expect den.enter(ann, "cast 3") == untried.enter(ann, "cast 3")
+}
+
+fn den_with_open_filch(fortunes: Fortunes) -> Den {
+  var book = book_of([ann, ann, ann], :next, :filch)
+  _ = book.open(4)
+  Den(with_book(fortunes, book))
+}
+
+test "a cast that's tried out of turn has the asker as its caster" {
+  var den = den_with_open_filch(ladder_and_pearl())
+  expect den.row(bob, 4) == "next | filch"
+  expect den.try_cast(bob, 4) == """
+    If you did that:
+    bob opens the book at 4: next | filch
+      bob takes the Moon Ladder (3) from ann.
+    Scores: ann 0 (-3), bob 8 (+3).
+
+    """
+
+  expect den.boards()[ann].contains("Your turn")
+}
+
+test "a ward that a tried spell would shatter is kept" {
+  var fortunes = ladder_and_pearl()
+  _ = fortunes.resolve(Spell { target: :caster, effect: :ward, scribe: ann }, ann)
+  var den = den_with_open_filch(fortunes)
+  expect den.try_cast(bob, 4) == """
+    If you did that:
+    bob opens the book at 4: next | filch
+      ann's ward takes the blow, and shatters.
+    Scores: ann 3, bob 5.
+
+    """
+
+  expect den.boards()[ann].contains("ann (warded)")
+}
+
+test "a try doesn't name a fourth treasure, or the score that it would make" {
+  fortunes = Fortunes(3, with_top(holding([]), usual_top))
+  var den = Den(with_book(fortunes, book_of([ann, ann], :rivals, :bounty)))
+  expect den.row(ann, 2) == "rivals* | BOUNTY*"
+  expect den.try_cast(ann, 2) == """
+    If you did that:
+    ann opens the book at 2: rivals | BOUNTY
+      bob receives the Moon Thimble (1).
+      bob receives the Ember Slipper (2).
+      cy receives the Thorn Key (2).
+      cy receives a treasure.
+      The book would shriek, and a sheet would bolt.
+    Scores: ann 0, bob 3 (+3), cy ?.
+
+    """
+}
+
+test "a try says that a cast would empty the hoard, and the game goes on" {
+  anns: List<Treasure> = [:thimble, :moth, :ladder, :mirror, :spoon]
+  bobs = Treasure.all.filter(treasure => treasure != :egg and not anns.has(treasure))
+  var den = Den(with_book(Fortunes(2, holding([anns, bobs])), book_of([ann, ann], :caster, :gift)))
+  expect den.try_cast(ann, 1) == """
+    If you did that:
+    ann opens the book at 1: caster | gift
+      ann receives the Ember Egg (5).
+    Scores: ann 23 (+7), bob 37.
+    That would empty the hoard, and end the game.
+
+    """
+
+  expect den.enter(ann, "refold A")[bob].contains("Your turn")
+}
+
+test "a try gives away neither page, if the asker's board hides one or both" {
+  var den = Den(with_book(ladder_and_pearl(), book_of([ann, bob], :caster, :gift)))
+  for i, row in ["caster* | ?", "? | ?", "? | gift*"] {
+    expect den.row(ann, i + 1) == row
+    expect den.try_cast(ann, i + 1) == "! You can only try a cast if you know both of its pages.\n"
+  }
+}
