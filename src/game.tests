@@ -45,6 +45,9 @@ pub fn with_book(fortunes: Fortunes, book: Book) -> Game {
   Game { book: Book(book.sheets), loose, fortunes, rng: random.new(0) }
 }
 
+// The same game, but it's this seat's turn in the first round.
+pub fn with_turn(game: Game, seat: Seat) -> Game { Game { ..game, turns_taken: seat } }
+
 pub fn with_loose(game: Game, take loose: List<Sheet>) -> Game { Game { ..game, loose } }
 
 fn Game.nest(self) -> Text { @book.sheets.map(sheet => "{sheet.letter}").join("") }

@@ -1,13 +1,15 @@
-// Players try casts in games that are laid out by hand.
+// Players try casts, in games that are laid out by hand and in random ones.
+import random
 import ./book { Book, Spell }
 import ./command { Name }
-import ./game { Game, with_book }
+import ./game { Game, lookalike, random_positions, with_book, with_turn }
 import ./lobby { Lobby, empty_lobby, enter_line, set_game_of_room }
-import ./magic { Fortunes }
+import ./magic { Fortunes, PlayerCount }
 import ./page { Effect, Seat, Target }
 import ./room { ClientId }
+import ./screen
 import ./sheet { Sheet }
-import ./treasury { Treasure, holding, with_top }
+import ./treasury { Treasure, Treasury, holding, with_top }
 
 const names: List<Name> = ["ann", "bob", "cy", "di"]
 const ann = 0
@@ -187,5 +189,85 @@ test "a try gives away neither page, if the asker's board hides one or both" {
   for i, row in ["caster* | ?", "? | ?", "? | gift*"] {
     expect den.row(ann, i + 1) == row
     expect den.try_cast(ann, i + 1) == "! You can only try a cast if you know both of its pages.\n"
+  }
+}
+
+// ## A model, from the ticket. It makes the cast in the real game, and rewords its announcement.
+
+fn plain_reply(game: Game, seat: Seat, number: Int) -> Text {
+  var after = with_turn(game, seat)
+  event = after.play(seat, :cast(number)) catch refusal { return "! {refusal.message}\n" }
+  opening = game.book.opening(number)
+  is_known = (opening.left.is_opened or opening.left.scribe == seat)
+    and (opening.right.is_opened or opening.right.scribe == seat)
+  if not is_known {
+    return "! You can only try a cast if you know both of its pages.\n"
+  }
+
+  hoard = game.fortunes.treasury.hoard
+  buried = hoard[..max(hoard.size - 3, 0)]
+  var reply = "If you did that:\n"
+  for line in screen.narration(event, names, seat).lines() {
+    if line.contains("shrieks!") {
+      reply.add("  The book would shriek, and a sheet would bolt.\n")
+    } else if buried.any(treasure => line.contains(treasure.title)) {
+      reply.add("{line.cut_text(" the ").0} a treasure.\n")
+    } else {
+      reply.add("{line}\n")
+    }
+  }
+
+  scores = List.filled_by(game.fortunes.players, each => {
+    score = after.fortunes.treasury.score(each)
+    rise = score - game.fortunes.treasury.score(each)
+    if buried.any(treasure => after.fortunes.treasury.holder(treasure) == each) {
+      "{names[each]} ?"
+    } else {
+      "{names[each]} {score} (+{rise})".replace("+-", "-").replace(" (+0)", "")
+    }
+  })
+
+  reply.add("Scores: {scores.join(", ")}.\n")
+  if after.is_over() { reply.add("That would empty the hoard, and end the game.\n") }
+  reply
+}
+
+// Every seat tries every opening, in the game and in one that differs in all that's hidden from it.
+fn check_tries(game: Game, edit rng: random.Rng) {
+  var den = Den(game)
+  for seat in 0..game.fortunes.players {
+    for version in [game, lookalike(game, seat, edit rng)] {
+      set_game_of_room(edit den.lobby, "den", version)
+      for number in 0..=game.book.last_opening() + 1 {
+        expect den.enter(seat, "try cast {number}")[seat] == plain_reply(game, seat, number)
+      }
+    }
+  }
+}
+
+test "in any game, a try tells what the cast would do, and nothing that's hidden" (
+  players: PlayerCount,
+  seed: u32,
+) {
+  var rng = random.new(seed)
+  for game in rng.sample(random_positions(players, edit rng), 3) { check_tries(game, edit rng) }
+}
+
+// Random games seldom get near the bottom of the hoard, so this deals treasures and wards directly.
+test "every spell is foretold rightly, however little is left in the hoard" {
+  players = each(2, 3, 4)
+  var rng = random.new(u64(players))
+  for left in [1, 2, 3, 4, 5, 7, 16] {
+    var treasury = Treasury(edit rng)
+    for _ in left..16 { _ = treasury.award(rng.below(players)) }
+    var fortunes = Fortunes(players, treasury)
+    _ = fortunes.resolve(Spell { target: :scribe, effect: :ward, scribe: rng.below(players) }, ann)
+    for target in Target.all {
+      for effect in Effect.all {
+        var book = book_of([ann, bob], target, effect)
+        _ = book.open(1)
+        check_tries(with_book(fortunes, book), edit rng)
+      }
+    }
   }
 }
