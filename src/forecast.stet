@@ -21,10 +21,28 @@ pub fn Forecast.new(fortunes: Fortunes, spell: Spell, caster: Seat) -> Forecast 
   require caster < fortunes.players
 
   var after = copy fortunes
-  real_hits = after.resolve(spell, caster)
+  hits = after.resolve(spell, caster)
+  summarize(spell, hits, fortunes, after)
+}
+
+fn summarize(spell: Spell, real_hits: [Hit], before: Fortunes, after: Fortunes) -> Forecast {
+  proved require gives_from_top(before, real_hits)
+
+  claim result.spell == spell and result.foretells(before, after, real_hits)
+
+  prove before.treasury.hoard.all_distinct(treasure => treasure)
+  prove every i, hit in real_hits {
+    is_buried_gift(before, hit) == (hit.outcome is :gained(_) and i >= 3)
+  }
+
   hits = List.filled_by(real_hits.size, i => foresee(real_hits[i], i))
-  scores = List.filled_by(fortunes.players, seat => Score {
-    now: fortunes.treasury.score(seat),
+  prove every seat: Seat {
+    hits.has(:blind_gift(seat))
+      == any hit in real_hits { hit.seat == seat and is_buried_gift(before, hit) }
+  }
+
+  scores = List.filled_by(before.players, seat => Score {
+    now: before.treasury.score(seat),
     after: if hits.has(:blind_gift(seat)) { none } else { after.treasury.score(seat) },
   })
 
@@ -38,4 +56,36 @@ fn foresee(hit: Hit, earlier_hits: Int) -> Foreseen {
   } else {
     :known(hit)
   }
+}
+
+// ## What a forecast should say
+
+spec fn gives_from_top(before: Fortunes, hits: [Hit]) -> Bool {
+  hoard = before.treasury.hoard
+  every i, hit in hits {
+    if hit.outcome is :gained(treasure) { i < hoard.size and treasure == hoard[hoard.size - 1 - i] }
+  }
+}
+
+spec fn is_buried_gift(before: Fortunes, hit: Hit) -> Bool {
+  hit.outcome is :gained(treasure) and not before.treasury.hoard.last_items(3).has(treasure)
+}
+
+// The forecast has each of these hits, every score and whether the hoard is emptied. All that it
+// leaves out is a treasure from below the top three, and the new score of whoever gets one.
+pub spec fn Forecast.foretells(self, before: Fortunes, after: Fortunes, hits: [Hit]) -> Bool {
+  @hits.size == hits.size
+    and (every i, hit in hits {
+      @hits[i] == if is_buried_gift(before, hit) { :blind_gift(hit.seat) } else { :known(hit) }
+    })
+    and @scores.size == before.players
+    and (every seat in 0..before.players {
+      @scores[seat].now == before.treasury.points(seat)
+        and if any hit in hits { hit.seat == seat and is_buried_gift(before, hit) } {
+          @scores[seat].after is none
+        } else {
+          @scores[seat].after == after.treasury.points(seat)
+        }
+    })
+    and @empties_hoard == after.treasury.hoard.is_empty()
 }

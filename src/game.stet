@@ -185,6 +185,9 @@ pub fn Game.preview(self, seat: Seat, move: Move) -> Book {
 pub fn Game.forecast(self, caster: Seat, opening: Int) -> Forecast {
   require caster < @fortunes.players
 
+  // **Tries.** Any cast can be tried by a player who may read both of its pages, and by no other.
+  claim succeeds == (is_possible(self, caster, :cast(opening)) and may_read(@book, opening, caster))
+
   @check_castable(opening)
   spell = @book.opening(opening).spell_seen_by(caster) else fail Refusal.unknown_pages
   Forecast(@fortunes, spell, caster)
@@ -252,6 +255,14 @@ spec fn is_possible(game: Game, seat: Seat, move: Move) -> Bool {
   }
 }
 
+spec fn may_read(book: Book, number: Int, seat: Seat) -> Bool {
+  require 0 < number < 2 * book.sheets.size
+
+  opening = book.opening(number)
+  (opening.left.is_opened or opening.left.scribe == seat)
+    and (opening.right.is_opened or opening.right.scribe == seat)
+}
+
 // Whether a person whose turn it was could make the move. Nobody can ask to pass.
 pub spec fn could_be_typed(game: Game, move: Move) -> Bool {
   move is not :pass and is_possible(game, game.current_seat(), move)
@@ -298,4 +309,30 @@ spec fn is_cast(before: Game, after: Game, opening: Int, casting: Casting) -> Bo
       casting.spell.effect is :gift | :ward | :fumble | :filch
         and book.is_opened_at(before.book.sheets, sheets, opening)
     }
+}
+
+// ## What a try should say
+
+// **A forecast comes true.** If the asker is handed the turn and makes the cast, it's accepted, and
+// does what was foretold. Nothing calls this code.
+pub fn forecast_comes_true(game: Game, caster: Seat, opening: Int) -> ProofOnly<Bool>
+    fails nothing {
+  proved require caster < game.fortunes.players and not game.is_over()
+
+  claim result
+
+  foretold = game.forecast(caster, opening) catch _ { return proof_only(true) }
+  var after = copy game
+  if after.current_seat() != caster { after.turns_taken = caster }
+  event = after.play(caster, :cast(opening)) catch _ { return proof_only(false) }
+  :cast(casting) = event else return proof_only(false)
+  var fortunes = copy game.fortunes
+  hits = fortunes.resolve(foretold.spell, caster)
+  prove foretold.spell == casting.spell
+  prove identical(fortunes, after.fortunes) and hits == casting.hits
+  prove foretold.foretells(game.fortunes, fortunes, hits)
+  proof_only(
+    foretold.spell == casting.spell
+      and foretold.foretells(game.fortunes, after.fortunes, casting.hits)
+  )
 }
