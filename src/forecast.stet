@@ -1,5 +1,7 @@
 // What a spell would do, as far as a player may know that before it's cast. A forecast holds
 // nothing of the hoard below its top three, so its wording can't give that away.
+part buried
+
 import ./book { Spell }
 import ./magic { Fortunes, Hit }
 import ./page { Seat }
