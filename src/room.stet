@@ -459,6 +459,8 @@ fn Room.skip(edit self, asker: Seat) -> List<Message> {
 // or ends the game. What they're told of that is added to `messages`.
 fn Room.begin_turn(edit self, take messages: List<Message>) -> News {
   claim is_not_cut_short(old self, self)
+  claim waits_for_person(self)
+  claim is_result_for_stayers(old self, self, result.result, none)
 
   loop {
     invariant if @game?.is_over() == true and (old @game)?.is_over() == false {
