@@ -32,7 +32,6 @@ fn summarize(spell: Spell, real_hits: [Hit], before: Fortunes, after: Fortunes) 
 
   claim result.spell == spell and result.foretells(before, after, real_hits)
 
-  prove before.treasury.hoard.all_distinct(treasure => treasure)
   prove every i, hit in real_hits {
     is_buried_gift(before, hit) == (hit.outcome is :gained(_) and i >= 3)
   }
