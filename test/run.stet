@@ -1,5 +1,6 @@
 // Tries the built server on real sockets: 200 players play 50 whole games at once, each with all
-// twelve sheets in the book. Then one player plays three hard computers.
+// twelve sheets in the book, and try every cast that they can. Then one player plays three hard
+// computers.
 import exec
 import net
 import settings
@@ -43,11 +44,23 @@ fn choose_move(board: Str) -> Text {
   "refold a"
 }
 
+// Tries each opening that the board shows in full, unless it's spent.
+fn try_casts(edit player: Player, board: Str) {
+  for row in board.lines().map(line => line.words().list()) {
+    if row is [number, _, _, left, "|", right, _, _] and left != "?" and right != "?" {
+      player.type_line("try cast {number}")
+      spell = "opens the book at {number}: {left} | {right}\n".replace("*", "")
+      if not player.read_until(["Scores: "]).contains(spell) { panic("a try has the wrong spell") }
+    }
+  }
+}
+
 // Plays until the game ends, and returns the final scores and the winner.
 fn play(edit player: Player) -> Text {
   loop {
     text = player.read_until(["Your turn", "snaps shut"])
     if text.contains("snaps shut") { return player.read_until(["Type start"]) }
+    try_casts(edit player, text)
     player.type_line(choose_move(text))
   }
 }
