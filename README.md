@@ -50,7 +50,16 @@ That's what ann sees. A `*` marks a page that only she knows. On her turn she do
 | `refold C` | Turns sheet C inside out. It can be anyone's |
 | `cast 3` | Shows both pages of opening 3 to everyone, and casts them. Two pages can only be cast together once |
 
-`try refold C` or `try insert F 2` shows her the result first.
+`try refold C` or `try insert F 2` shows her the result first. So does `try cast`, for any opening that isn't spent and has no `?` on her board. A try is free, works on anyone's turn, and is told to nobody else. If her opening 5 read `caster* | BOUNTY`, `try cast 5` might get:
+
+    If you did that:
+    ann opens the book at 5: caster | BOUNTY
+      ann receives the Moon Thimble (1).
+      ann receives the Ember Slipper (2).
+      The book would shriek, and a sheet would bolt.
+    Scores: cy 2, bob 5, ann 8 (+5).
+
+It names only the hoard's top three treasures, as the board does, so a player who would get a further one has `?` for their score.
 
 | Target | Who it names | Effect | What it does |
 |-|-|-|-|
@@ -88,6 +97,12 @@ The proofs are about games and rooms, and about calls that don't panic. Reading 
 - Nor does it change whether anyone's move is refused, or why, or the move's report, unless the changed pages are the ones cast.
 - That the room's other messages don't depend on secret pages in some other way is only tested. Nothing checks how long a reply takes.
 
+**Trying a cast** (src/forecast.stet)
+- The game gives a player a forecast of a cast exactly when the opening exists, isn't spent, and has two pages that they may read, whoever's turn it is.
+- If they had the turn and made that cast, it would be accepted and do what was foretold: the same spell, the same hits in the same order, the same scores, and the hoard emptied or not. A forecast leaves out only the fright, any treasure from below the top three, and the new score of whoever gets one.
+- The order of the hoard below its top three changes nothing in a spell's forecast (src/buried.stet), and the frights to come change nothing in the reply to a `try`.
+- That a room asks for the right seat's forecast, which refusal it gives, and putting a forecast into words are only tested.
+
 **Turns**
 - The game accepts a move exactly when it's that seat's turn, the game isn't over and the move is possible, which a second cast of the same two pages never is. It uses up one of at most 36 turns. That a room hands each move to its game, and keeps the result, is only tested.
 - A refused move, a `look` and a `try` change nothing in the room.
@@ -110,6 +125,7 @@ The proofs are about games and rooms, and about calls that don't panic. Reading 
 ## What's only tested
 - Whole random games agree with a model that handles a row of paper pages, in which moves are allowed, the order of the pages and who can read each.
 - Over whole games between people, with moves out of turn, previews, skips and rejoins, each connection is sent its own player's view, and no other player's key. Each step is taken again with the recipient's hidden pages rewritten, and has to send them the same text (src/evening.tests).
+- The reply to `try cast` is the real cast's announcement, reworded by a plain model, for every seat and opening in random games, and for every spell as the hoard runs out. It's the same when all that's hidden from the asker is changed (src/trying.tests).
 - Over many short games in one room, every `rejoin` and `skip` is told what a plain model says, and a result is the ending and nothing more (src/absences.tests).
 - As people, computers and stand-ins come and go, each connection is sent exactly what a plain model says (src/company.tests).
 - Easy's choices are those that a plain model allows, and are about equally likely (src/easy.tests). Hard wins at least 70% of 1,000 games against one easy computer, and 35% against three (src/computer.tests). The test of their speed only looks at the median.
