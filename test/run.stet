@@ -44,8 +44,10 @@ fn choose_move(board: Str) -> Text {
   "refold a"
 }
 
-// Tries each opening that the board shows in full, unless it's spent.
-fn try_casts(edit player: Player, board: Str) {
+// Tries each opening that the latest board shows in full, unless it's spent. A player's first text
+// may also have the board from the start of the game.
+fn try_casts(edit player: Player, text: Str) {
+  board = text.split_text("-- Turn ").last() else panic("there's a board")
   for row in board.lines().map(line => line.words().list()) {
     if row is [number, _, _, left, "|", right, _, _] and left != "?" and right != "?" {
       player.type_line("try cast {number}")
