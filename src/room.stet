@@ -460,6 +460,7 @@ fn Room.skip(edit self, asker: Seat) -> List<Message> {
 fn Room.begin_turn(edit self, take messages: List<Message>) -> News {
   claim is_not_cut_short(old self, self)
   claim waits_for_person(self)
+  claim if @game is not none { @players == old @players }
   claim is_result_for_stayers(old self, self, result.result, none)
 
   loop {
