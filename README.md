@@ -76,7 +76,11 @@ Any target can meet any effect. Those in capitals are strong, and frighten the b
 The game ends after 36 turns, or when the hoard's 16 treasures are gone. A player scores each treasure's worth, and 2 more for each pair that shares a charm (Moon, Ember, Tide or Thorn). The highest score wins.
 
 ## What's proved
-The proofs are about games and rooms, and about calls that don't panic. Reading a typed line, finding its room, drawing the board correctly, delivering messages to connections and clearing away deserted games are only tested.
+The proofs are about games and rooms, and don't rule out a panic. These jobs, which many of the rules rely on, are only tested:
+- Reading a typed line, and passing it or a lost connection to the right room.
+- Drawing the board correctly, wording each message, and sending it to the right players and no others.
+- Marking a player as having left when they type `leave` or `quit`.
+- Clearing away a game whose players are all cut off, which costs them their seats.
 
 **The book**
 - Each of the twelve sheets is always in the book or in a hand, once, with its own four pages. They're dealt around the table, unopened.
@@ -88,23 +92,24 @@ The proofs are about games and rooms, and about calls that don't panic. Reading 
 - Each treasure is always in the hoard, once, or with one player. No move but a cast shifts one.
 - A spell hits exactly the players that the table above names, in the order of play from the caster, and does to each what its effect says: which treasures move, how many, where to, and when a ward saves one.
 - A treasure comes to a player only as a gift or bounty that names them, or as their own filch or plunder. A spell takes none from a bystander or a warded player, and never two from anyone.
-- The report of a move says what happened, and no treasure or ward changes without being in it. Putting a report into words, and sending it to everyone, are only tested.
+- The report of a move says what happened, and no treasure or ward changes without being in it.
 - A score is the worth of a player's treasures and 2 for each pair. Each treasure's worth and charm, and announcing the winner, are only tested.
 
 **Secrets** (src/secrets.stet)
-- A page gives its words to a viewer exactly when they contributed it or it has been opened.
-- Changing the pages that a player may not read changes nothing in the board and hand that they're shown, or in the reply to their `try`, even if it's a refusal. The two methods that draw those address them only to that player's connection, and nothing else in the program asks a page for its words, except a cast and a computer's choice of move.
-- Nor does it change whether anyone's move is refused, or why, or the move's report, unless the changed pages are the ones cast.
-- That the room's other messages don't depend on secret pages in some other way is only tested. Nothing checks how long a reply takes.
+- A player may read a page exactly when they contributed it or it has been opened.
+- A player's board, hand and replies to `try`, even refusals, are the same whatever is on the pages that they may not read.
+- Whether a move is refused, and why, doesn't depend on those pages either. Nor does its report, except that a cast shows its own two.
+- Pages are read only to draw a board or hand, answer a `try`, cast a spell or choose a computer's move.
+- That a player's board and replies reach nobody else, and that no other message gives a page away, are only tested. Nothing checks whether the time that a reply takes gives one away.
 
 **Trying a cast** (src/forecast.stet)
-- The game gives a player a forecast of a cast exactly when the opening exists, isn't spent, and has two pages that they may read, whoever's turn it is.
+- The game gives a player a forecast, which says what a cast would do, exactly when the opening exists, isn't spent, and has two pages that they may read, whoever's turn it is.
 - If they had the turn and made that cast, it would be accepted and do what was foretold: the same spell, the same hits in the same order, the same scores, and the hoard emptied or not. A forecast leaves out only the fright, any treasure from below the top three, and the new score of whoever gets one.
 - The order of the hoard below its top three changes nothing in a spell's forecast (src/buried.stet), and the frights to come change nothing in the reply to a `try`.
-- That a room asks for the right seat's forecast, which refusal it gives, and putting a forecast into words are only tested.
+- That the forecast is made with the asker as the caster, and which refusal they get, are only tested.
 
 **Turns**
-- The game accepts a move exactly when it's that seat's turn, the game isn't over and the move is possible, which a second cast of the same two pages never is. It uses up one of at most 36 turns. That a room hands each move to its game, and keeps the result, is only tested.
+- The game accepts a move exactly when it's that seat's turn, the game isn't over and the move is possible, which a second cast of the same two pages never is. It uses up one of at most 36 turns. That a room hands each move to its game, and plays on from there, is only tested.
 - A refused move, a `look` and a `try` change nothing in the room.
 - A room makes a person's move only when their connection asks for it, and otherwise only passes for one who has left or is skipped. A skip needs three minutes since the turn began or the player was cut off. Noting those two times is only tested.
 - A skip also needs three minutes since the asker's own latest `rejoin`, which no other player's `rejoin` changes. The server can't see an outage that a connection survives, so that counts as waiting.
@@ -112,12 +117,12 @@ The proofs are about games and rooms, and about calls that don't panic. Reading 
 - A room never deals again during a game, or ends one early.
 
 **Results**
-- A room makes a result when its game ends, and only then. It has that room's name, and the keys of exactly the people who hadn't left.
-- A search for a result finds only one that has that room and key, and is under ten minutes old. That it finds the latest, the result's wording and time, and what `rejoin` does with it are only tested.
+- A room makes a result when its game ends, and only then. It's for the keys of exactly the people who hadn't left.
+- A result is found only with its room's name and one of those keys, and only for ten minutes. Noting when the game ended, keeping its result, and giving the latest one to a `rejoin` are only tested.
 
 **Computers**
-- Given the same luck of its own, a computer chooses the same move whatever is on others' unopened pages, in the hoard below its top three, or in the frights to come (src/secrets.stet). Its luck is drawn afresh for each move, and not from the game's.
-- Its choice is a move that a person in its seat could make, and never a pass. The room makes just that move, at that computer's level, as long as a person has a seat. After that it only passes.
+- A computer's choice doesn't depend on others' unopened pages, the hoard below its top three, or the frights to come (src/secrets.stet). Its random choices come from a seed of its own. That the seed is fresh for each move isn't proved.
+- Its choice is a move that a person in its seat could make, and never a pass. The room makes just that move, as long as a person has a seat, and after that only passes. That it plays at the level asked for is only tested.
 - No move, `start` or `leave` ends with a game waiting for a computer.
 - During a game, a computer gets a seat only by a `bot` that names a player who has left, and no key gets that seat back. `dismiss` never removes a person.
 - The proofs under Secrets cover a computer's pages as they do anyone's. Its moves can hint at them, as a person's can.
