@@ -30,3 +30,26 @@ I made these slips together in a scratch copy, and all 118 claims were still pro
 - A lost connection is handed to the room as a `leave`.
 - Every seed is 7, for deals and for computers' moves.
 - Easy and hard computers play each other's strategy.
+
+## 2027-01-09, second review, at e8dc5ac
+**No bug found.** I looked where the review above didn't, and didn't check what README.md calls proved.
+
+### What I tried, on the built server
+- 12,000 whole games in which easy and hard computers stood in for players whose pages I had read, against a model that knew every page. Every move was legal, and the pages on each board, the final scores and the winners matched. Easy made the right cast all 54,000 times that a sure one raised its lead, and otherwise inserted and cast as often as an even pick would.
+- The 30-minute limit on the real clock: outside a room, between games and during one. A blank line restarts it, and others' news doesn't. A solo game that it cut off was there 590 s later, and gone at 610 s. Half a line was ended at 60 s despite news arriving, and a line typed at one letter every 50 s was answered.
+- `skip` where rules meet, on the real clock: after a stand-in, across a computer's turn, after a leave and after a rejoin.
+- The most that this machine allows: 14,936 connections, each playing three computers, in 576 MB. When all but one dropped at once, that one's slowest reply took 0.9 s, and exactly 1,000 games were kept.
+- 200,000 rejoins of one seat, with no growth in memory. A rejoin while the old connection was stuck on unread output, whose late `leave` didn't cost the seat. Bad options, and a port that's in use.
+- 100 connections playing hard computers as fast as they could. A bystander's `look` took at most 3.5 ms.
+- Timing: over 1,500 games, the hidden pages made no difference that I could measure (under 30 ns, about the noise) to a refused `try cast` or to `try refold`.
+- Seeds: 200,000 deals over four starts of the server had no deal or key twice.
+
+I didn't try to break the generator, or time a wrong key or a computer's move.
+
+### For the owner to decide
+None breaks a rule, but a player could notice each.
+
+1. **Someone who waits 30 minutes for friends loses their seat without warning.** A player joined, typed nothing more, and was hung up on although news was reaching them. Their `rejoin` got `! That key doesn't fit a seat there. The game may be over.`, though no game had begun. Only NOTES.md gives the limit, so players won't know of it.
+2. **A hard computer sometimes passes up a certain win, and loses.** That happened 91 times in the 12,000 games. Once, with scores of 8, 21 and its own 23, and one treasure in the hoard, it knew that opening 13 was `laggard | gift`, which would have ended the game at 10, 21 and 23. It refolded a sheet, and lost 19 to 25. It also emptied the hoard while behind, with a round or more to go, 300 times. The ticket lets hard play in any way that meets its win rates.
+3. **A stranger can keep everyone else from connecting.** On a server limited to 160 connections, I filled the free ones and sent a blank line on each, which holds it for 30 minutes. A seated player's second connection got `The server is full. Try again later.`, so they couldn't `rejoin` until a connection closed. The listener's documentation says that one Internet address can take only half, but one on a private network can take all.
+4. **A pause of the server counts against whoever has the turn.** I suspended it for 183 s, and the other player's `skip` was accepted as soon as it woke. README.md names this gap. It costs one turn.
