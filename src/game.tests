@@ -48,6 +48,13 @@ pub fn with_book(fortunes: Fortunes, book: Book) -> Game {
 // The same game, but it's this seat's turn in the first round.
 pub fn with_turn(game: Game, seat: Seat) -> Game { Game { ..game, turns_taken: seat } }
 
+// A game on this turn, counted from 1. Those of the twelve sheets that aren't in its book are in
+// their scribes' hands.
+pub fn on_turn(turn: Int, fortunes: Fortunes, take book: Book, sheets: [Sheet]) -> Game {
+  loose = sheets.filter(sheet => not book.sheets.any(bound => bound.letter == sheet.letter))
+  Game { book, loose, fortunes, turns_taken: turn - 1, rng: random.new(0) }
+}
+
 pub fn with_loose(game: Game, take loose: List<Sheet>) -> Game { Game { ..game, loose } }
 
 fn Game.nest(self) -> Text { @book.sheets.map(sheet => "{sheet.letter}").join("") }

@@ -80,3 +80,7 @@ test "a ward is kept when there's nothing to lose" {
 pub fn with_treasury(fortunes: Fortunes, take treasury: Treasury) -> Fortunes {
   Fortunes { ..fortunes, treasury }
 }
+
+pub fn with_wards(fortunes: Fortunes, seats: [Seat]) -> Fortunes {
+  Fortunes { ..fortunes, warded: Set.of(seats) }
+}

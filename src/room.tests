@@ -1,3 +1,4 @@
+import ./endings { far_behind }
 import ./sheet { words_on }
 import ./treasury { Treasure }
 
@@ -66,4 +67,16 @@ test "every order of play comes up about equally often" {
   var orders = Map<Text, Int>()
   for _ in 0..1200 { orders.increment(started_room().names().join(" ")) }
   expect orders.size == 6 and orders.all((_, times) => 130 <= times <= 270)
+}
+
+test "a hard stand-in doesn't end a game that it's losing" {
+  var room = started_room()
+  :here(leaver) = room.players[1].presence else panic("everyone is here")
+  :here(stayer) = room.players[0].presence else panic("everyone is here")
+  name = copy room.players[1].name
+  _ = room.leave(leaver)
+  _ = room.act(stayer, :bot(name, :hard))
+  room.game = far_behind(each(0..40))
+  told = room.begin_turn([]).messages[0].text
+  expect told.starts_with("{name} ") and not told.contains("opens the book at 7")
 }
