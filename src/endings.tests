@@ -3,9 +3,9 @@ import random
 import ./book { Book }
 import ./computer { Level, choose }
 import ./deck
-import ./game { Game, Move, on_turn }
-import ./magic { Fortunes, with_wards }
-import ./page { Effect, Target }
+import ./game { Game, Move, lookalike, on_turn, random_positions }
+import ./magic { Fortunes, PlayerCount, with_wards }
+import ./page { Effect, Seat, Target }
 import ./sheet { Sheet, words_on }
 import ./treasury { Treasure, holding, with_top }
 
@@ -143,4 +143,69 @@ test "on the last turn, hard takes a small sure win over a chance of a large one
   for (move, after) in choices(:hard, just_behind) {
     expect move == :cast(1) and after.is_over() and scores(after) == [6, 8]
   }
+}
+
+// ## A model, from the ticket. It makes each move in the real game, and looks at what came of it.
+
+fn is_sure(game: Game, move: Move, after: Game) -> Bool {
+  :cast(number) = move else return true
+  opening = game.book.opening(number)
+  hoard = game.fortunes.treasury.hoard
+  (opening.left.is_opened or opening.left.scribe == game.current_seat())
+    and (opening.right.is_opened or opening.right.scribe == game.current_seat())
+    and hoard[..max(hoard.size - 3, 0)].all(
+      treasure => after.fortunes.treasury.holder(treasure) is none
+    )
+}
+
+// Who would win, if the move is a sure ending.
+fn sure_winners(game: Game, move: Move) -> List<Int>? {
+  after = played(game, move)
+  if not (after.is_over() and is_sure(game, move, after)) { return none }
+  final = scores(after)
+  List.filled_by(final.size, seat => seat).filter(seat => final[seat] == final.max())
+}
+
+// The book of a game that's played at random, with other treasures and wards. Its hoard is nearly
+// empty, or it's one of the last two turns, or both.
+fn endgame(players: PlayerCount, edit rng: random.Rng) -> Game {
+  game = rng.choice(random_positions(players, edit rng)) else panic("a game has a turn")
+  turn = if rng.chance(0.5) { rng.between(35, 36) } else { game.turns_taken + 1 }
+  hoard_size = rng.between(1, if turn >= 35 and rng.chance(0.5) { 16 } else { 4 })
+  var treasures: List<Treasure> = copy Treasure.all, hands = List.filled(players, List<Treasure>())
+  rng.shuffle(edit treasures)
+  for i, treasure in treasures[hoard_size..] { hands[i % players].push(treasure) }
+  rng.shuffle(edit hands)
+  wards = List.filled_by(players, seat => Seat(seat)).filter(_ => rng.chance(0.25))
+  fortunes = with_wards(Fortunes(players, with_top(holding(hands), treasures[..hoard_size])), wards)
+  on_turn(turn, fortunes, game.book, game.loose)
+}
+
+test "in any endgame, hard takes a sure win, and makes no sure loss before the last turn" {
+  set_time_limit(120s)
+  players = each(2, 3, 4)
+  var rng = random.new(players), wins = 0, ties = 0, losses = 0
+  for _ in 0..600 {
+    game = endgame(players, edit rng)
+    seat = Int(game.current_seat())
+    seed = rng.next()
+    move = choose(:hard, game, seed)
+    expect choose(:hard, lookalike(game, game.current_seat(), edit rng), seed) == move
+
+    endings = game.possible_moves().filter_map(other => sure_winners(game, other))
+    if endings.has([seat]) {
+      expect sure_winners(game, move) == [seat]
+      wins += 1
+    } else if endings.any(winners => winners.has(seat)) {
+      ties += 1
+    }
+
+    if game.turns_taken < 35 and endings.any(winners => not winners.has(seat)) {
+      expect sure_winners(game, move)?.has(seat) != false
+      losses += 1
+    }
+  }
+
+  // Each kind of ending has to come up, or this would show nothing about it.
+  expect wins >= 50 and ties >= 5 and losses >= 50
 }

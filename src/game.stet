@@ -255,7 +255,7 @@ spec fn is_possible(game: Game, seat: Seat, move: Move) -> Bool {
   }
 }
 
-spec fn may_read(book: Book, number: Int, seat: Seat) -> Bool {
+pub spec fn may_read(book: Book, number: Int, seat: Seat) -> Bool {
   require 0 < number < 2 * book.sheets.size
 
   opening = book.opening(number)

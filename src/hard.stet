@@ -1,6 +1,8 @@
 // The hard computer. It rates a move by what it gains now, what it leaves for the others to cast,
 // and what it sets up for its own next turn. A page that it can't read might be any of those that
 // it hasn't seen.
+part sure_endings
+
 import random
 import ./book { Book, Opening, Spell }
 import ./deck { copies_of_effect, copies_of_target }
