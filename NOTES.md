@@ -15,12 +15,13 @@
 9. A spell does just what its pages say, and what we're told of it is what happened.
 10. Nobody can skip me on the strength of time for which they were cut off themselves.
 11. A result goes only to a key from that game, and gives away no page, key or seat, of that game or a later one.
-12. A computer never cheats. Its choice depends on nothing that a person in its seat couldn't know: not others' unopened pages, the hoard below its top three, or a fright to come.
+12. A computer never cheats. Its choice depends on nothing that a person in its seat couldn't know: not others' unopened pages, the hoard below its top three, or a fright to come. That holds even for telling whether a move would end the game.
 13. A computer's unopened pages are as secret as anyone's, even from whoever seated it.
 14. A computer makes only moves that a person could, and never for a person who still has their seat.
 15. Trying a move changes nothing, and nobody else hears of it.
 16. What a try says would happen is what that cast would do, if I made it at that moment.
 17. A try tells me nothing that's hidden from me: not others' unopened pages, the hoard below its top three, or a fright to come.
+18. A hard computer never passes up a sure ending that it alone would win, and before the last turn never makes one that it would lose.
 
 ## Other rules that a player would notice
 SPEC.md is a short brief, so README.md gives the spells, the treasures and the end of the game.
@@ -54,6 +55,7 @@ SPEC.md is a short brief, so README.md gives the spells, the treasures and the e
 - A computer moves as soon as its turn comes, within 20 ms. There's no `Waiting for` line for it, except under the game's first board. It never passes, and never skips anyone.
 - A player's *lead* is their score minus the best of the others'. A cast is *sure* for a computer if it knows both pages, and the spell would hand out nothing from below the hoard's top three treasures.
 - An easy computer makes the sure cast that raises its lead most, at the lowest opening of equal ones. If none raises it, it picks evenly among all its possible moves, except sure casts that would lower it. Each sheet at each depth is a move of its own.
+- A *sure ending* is a sure cast that empties the hoard, or on turn 36 any sure cast, insert or refold. A hard computer, even as a stand-in, makes one that leaves it the only winner if it can. It makes one that leaves it no share of the win only on turn 36, and only if every move would. It may take a shared win or play on.
 - Over 1,000 games, a hard computer wins at least 70% against one easy computer, and 35% against three. A shared win counts as its share.
 - During a game, anyone playing can have a computer stand in for a player who has left, once. It plays that seat from its next turn, with its sheets, treasures and ward, and knows the pages that they would. That costs no turn, and restarts nobody's three minutes. Their key stays dead, and the stand-in goes when that game ends.
 - Computers have no keys. When no person has a seat any more, the room goes, with its computers, and they don't play on.

@@ -19,12 +19,12 @@ The server is for friendly company. It has no accounts, passwords or encryption,
 
 `bot NAME easy` or `bot NAME hard` seats a computer, which counts among the two to four players. It stays until someone types `dismiss NAME` between games, or no person is left in the room. During a game, `bot` with the name of a player who has left has a computer play their seat for the rest of that game.
 
-A computer knows only what a person in its seat would. Easy casts the best spell that it's sure of, and otherwise moves at random. Hard also sets up spells, spoils those that others could cast, and weighs the pages that it can't read.
+A computer knows only what a person in its seat would. Easy casts the best spell that it's sure of, and otherwise moves at random. Hard also sets up spells, spoils those that others could cast, and weighs the pages that it can't read. If it's sure that a move would end the game with it the only winner, it makes such a move, and before the last turn it never makes one that it's sure would end the game in its defeat.
 
 | One hard computer against | Its wins in 1,000 games |
 |-|-|
-| one easy computer | 91% |
-| three easy computers | 54% |
+| one easy computer | 93% |
+| three easy computers | 55% |
 
 It had each seat equally often, and a shared win counts as its share. On the built server, three hard computers in a row took 1.3 ms to move, and at most 3.2 ms in 1,000 games.
 

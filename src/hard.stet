@@ -1,6 +1,6 @@
 // The hard computer. It rates a move by what it gains now, what it leaves for the others to cast,
 // and what it sets up for its own next turn. A page that it can't read might be any of those that
-// it hasn't seen.
+// it hasn't seen. But where it can tell how a move would end the game, that comes first.
 part sure_endings
 
 import random
@@ -12,6 +12,8 @@ import ./page { Effect, Page, Seat, Target }
 
 const ward_worth = 1.0
 const setup_weight = 0.6  // A spell that's left for the next turn may be gone by then.
+
+type Ending = sole_win | shared_win | loss
 
 // An opening as far as the computer can read it, and who would cast it.
 data Guess { caster: Seat, target: Target?, effect: Effect?, scribe: Seat }
@@ -29,11 +31,41 @@ type Outlook {
 pub fn choose(game: Game, edit rng: random.Rng) -> Move {
   claim could_be_typed(game, result)
 
-  var outlook = Outlook(game), moves = game.possible_moves()
+  var outlook = Outlook(game), moves = candidates(game)
 
   // This settles ties, so that it's harder to read its pages from its moves.
   rng.shuffle(edit moves)
   moves.max_by(move => outlook.rate(game, move)) else panic("a refold is possible")
+}
+
+// The moves that are worth rating. Only on the last turn can every one be a sure loss.
+fn candidates(game: Game) -> List<Move> {
+  moves = game.possible_moves()
+  wins = moves.filter(move => sure_ending(game, move) == :sole_win)
+  if not wins.is_empty() { return wins }
+  hopeful = moves.filter(move => sure_ending(game, move) != :loss)
+  if hopeful.is_empty() { moves } else { hopeful }
+}
+
+// How the game would end for the mover, if the move would end it and they can tell every score.
+fn sure_ending(game: Game, move: Move) -> Ending? {
+  seat = game.current_seat()
+  is_last_turn = game.turns_taken == max_turns - 1
+  :cast(number) = move else {
+    if not is_last_turn { return none }
+    scores = List.filled_by(game.fortunes.players, each => game.fortunes.treasury.score(each))
+    return ending(scores, seat)
+  }
+
+  forecast = game.forecast(seat, number) catch _ { return none }
+  is_sure = forecast.scores.all(score => score.after is not none)
+  if not (is_sure and (forecast.empties_hoard or is_last_turn)) { return none }
+  ending(forecast.scores.map(score => score.after else panic("the cast is sure")), seat)
+}
+
+fn ending(scores: [Int], seat: Seat) -> Ending {
+  if scores.any(score => score > scores[seat]) { return :loss }
+  if scores.count(score => score == scores[seat]) > 1 { :shared_win } else { :sole_win }
 }
 
 fn Outlook.new(game: Game) -> Outlook {
