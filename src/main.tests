@@ -1,7 +1,7 @@
 // These tests run the real main on a simulated network and clock, so a wait takes no time and a
 // race can be repeated.
 import tasks
-import server/scenarios { checkpoint, close, send_sigterm, wait, write_bytes }
+import server/scenarios { checkpoint, close, send_sigterm, wait, write_bytes, write_bytes_until }
 
 fn with_server(scenario: fn()) {
   scenarios.run(main, settings: ["--listen", "127.0.0.1:8090"], scenario)
@@ -713,10 +713,12 @@ test "a client is disconnected for a huge line or a long silence" with scenarios
     gather("den", ["ann", "bob"])
     expect send("bob", "x".repeat(300) + "\n") == "That line is too long.\n"
     expect receive("ann") == "bob has left.\n"
-    wait(29m)
+    wait(24m)
     expect receive("ann") == ""
+    wait(5m)
+    expect receive("ann") == warning
     wait(2m)
-    expect receive("ann") == "You've been silent for too long.\n"
+    expect receive("ann") == too_silent
   })
 }
 
@@ -728,5 +730,93 @@ test "a shutdown doesn't wait for an idle client" with scenarios {
     expect since.exit_codes() == [0]
     elapsed_ms = checkpoint().at - since.at
     expect elapsed_ms < 1000
+  })
+}
+
+// ## Silence
+
+const warning = "You've been silent for 25 minutes. Press Enter within 5 more to stay connected.\n"
+const too_silent = "You've been silent for too long.\n"
+const hung_up = "(hung up)"
+
+// Listens until `end` after `start`. Returns each line that arrives, and the hang-up if there is
+// one, with its time since `start` to the nearest minute.
+fn listen(name: Str, start: MonotonicTime, end: Duration) -> List<(Duration, Text)> {
+  var heard = List<(Duration, Text)>()
+  while Clock.monotonic() < start + end {
+    left = start + end - Clock.monotonic()
+    reply = write_bytes_until(name, "", left, sofar => sofar.bytes().ends_with("\n"))
+    at = 1m * ((Clock.monotonic() - start + 30s).seconds() / 60)
+    for line in reply.bytes().utf8_lossy().lines() { heard.push((at, "{line}\n")) }
+    if reply.is_closed() {
+      heard.push((at, hung_up))
+      break
+    }
+  }
+
+  heard
+}
+
+test "a player who waits for friends is warned once, and nobody else hears of it" with scenarios {
+  with_server(() => {
+    start = Clock.monotonic()
+    gather("den", ["ann"])
+    expect listen("ann", start, 20m) == []
+    gather("den", ["bob"])
+    expect receive("ann").starts_with("bob sits down.")
+    expect listen("ann", start, 27m) == [(25m, warning)] and receive("bob") == ""
+    gather("den", ["cy"])
+    expect receive("ann") == receive("bob")
+    expect listen("ann", start, 31m) == [(30m, too_silent), (30m, hung_up)]
+    expect receive("bob") == "ann has left.\n" and receive("cy") == "ann has left.\n"
+  })
+}
+
+test "a blank line after the warning starts both times afresh" with scenarios {
+  with_server(() => {
+    start = Clock.monotonic()
+    gather("den", ["ann"])
+    expect listen("ann", start, 29m) == [(25m, warning)]
+    expect send("ann", "\n") == "" and listen("ann", start, 31m) == []
+    expect send("bob", "join den bob\n").contains("Here: ann, bob.")
+    _ = send("bob", "quit\n")
+    _ = receive("ann")
+    expect listen("ann", start, 60m) == [(54m, warning), (59m, too_silent), (59m, hung_up)]
+  })
+}
+
+test "a client that never sends anything is warned too" with scenarios {
+  with_server(() => {
+    start = Clock.monotonic()
+    expect receive("eve").starts_with("The Nervous Spellbook")
+    expect listen("eve", start, 31m) == [(25m, warning), (30m, too_silent), (30m, hung_up)]
+  })
+}
+
+test "a player who is silent during a game is warned, and can rejoin after the hang-up"
+    with scenarios {
+  with_server(() => {
+    (ann, _) = start_with_computers("bot rex easy\n", "rex, ann")
+    board = send("ann", "look\n")
+    start = Clock.monotonic()
+    expect listen("ann", start, 31m) == [(25m, warning), (30m, too_silent), (30m, hung_up)]
+    wait(1m)
+    expect send("new", ann.rejoin).ends_with("ann is back.\n{board}")
+  })
+}
+
+test "a client that sends a line every 24 minutes is never warned" with scenarios {
+  with_server(() => {
+    for line in ["", "help", "abracadabra", "join den ann", ""] {
+      _ = send("ann", "{line}\n")
+      expect listen("ann", Clock.monotonic(), 24m) == []
+    }
+  })
+}
+
+test "help gives the limit on silence, and how to stay" with scenarios {
+  with_server(() => {
+    help = send("ann", "help\n")
+    expect help.contains("30 minutes") and help.contains("A blank line is enough")
   })
 }
