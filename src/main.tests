@@ -2,6 +2,7 @@
 // race can be repeated.
 import tasks
 import server/scenarios { checkpoint, close, send_sigterm, wait, write_bytes, write_bytes_until }
+import ./guide
 
 fn with_server(scenario: fn()) {
   scenarios.run(main, settings: ["--listen", "127.0.0.1:8090"], scenario)
@@ -818,5 +819,81 @@ test "help gives the limit on silence, and how to stay" with scenarios {
   with_server(() => {
     help = send("ann", "help\n")
     expect help.contains("30 minutes") and help.contains("A blank line is enough")
+  })
+}
+
+type Whereabouts = outside | between_games | playing
+
+// What happens after a wait. A slow line takes over half an hour, at a byte every 50 seconds.
+type Deed = news | blank_line | refused_line | good_line | slow_line | unfinished_line
+type Minutes = Int where 1 <= it <= 31
+data Lull { minutes: Minutes, then: Deed }
+
+// All that's due to a client between two points of one silence, in minutes.
+fn due_between(from: Int, to: Int) -> List<(Duration, Text)> {
+  due: List<(Duration, Text)> = [(25m, warning), (30m, too_silent), (30m, hung_up)]
+  due.filter(((at, _)) => 1m * from < at <= 1m * to)
+}
+
+test "wherever a client is, and whatever it's told, only its own silence gets it warned and dropped" (
+  whereabouts: Whereabouts,
+  lulls: [Lull; 5],
+) with scenarios {
+  set_time_limit(120s)
+  with_server(() => {
+    // Bob's connection is replaced before it can time out, which is also news for ann.
+    rejoin = between(send("bob0", "join den bob\n"), "connect again and type: ", "\n")
+    _ = send("ann", match whereabouts {
+      :outside => ""
+      :between_games => "join den ann\n"
+      :playing => "join den ann\nstart\n"
+    })
+
+    var spoke_at = Clock.monotonic(), silent = 0, bobs = 0
+    for lull in lulls {
+      for _ in 0..lull.minutes {
+        expect listen("ann", spoke_at, 1m * (silent + 1) + 10s) == due_between(silent, silent + 1)
+        silent += 1
+        if silent == 30 { return }
+        if silent % 10 == 1 or lull.then is :news {
+          bobs += 1
+          _ = send("bob{bobs}", "{rejoin}\n")
+          expect receive("ann") == if whereabouts is :outside { "" } else { "bob is back.\n" }
+        }
+      }
+
+      match lull.then {
+        :news => continue
+        :blank_line => expect send("ann", "\n") == ""
+        :refused_line => expect send("ann", "abracadabra\n").starts_with("! ")
+        :good_line => expect send("ann", "help\n") == guide.help
+        :slow_line => {
+          for i in 0..40 {
+            if i % 10 == 0 { _ = send("bob{bobs}", "\n") }
+            expect write_bytes("ann", " ", 50s).bytes().is_empty()
+          }
+
+          expect send("ann", "\n") == ""
+        }
+        :unfinished_line => {
+          expect send("ann", "loo") == ""
+          expect listen("ann", Clock.monotonic(), 2m) == [(1m, too_silent), (1m, hung_up)]
+          return
+        }
+      }
+
+      spoke_at = Clock.monotonic()
+      silent = 0
+    }
+  })
+}
+
+test "a warning that comes late, as after a pause of the server, still gives five minutes"
+    with scenarios {
+  pause = each(27m, 31m, 2h)
+  with_server(() => {
+    gather("den", ["ann"])
+    wait(pause, jumps: 1)
+    expect listen("ann", Clock.monotonic(), 6m) == [(0m, warning), (5m, too_silent), (5m, hung_up)]
   })
 }
