@@ -22,6 +22,7 @@
 16. What a try says would happen is what that cast would do, if I made it at that moment.
 17. A try tells me nothing that's hidden from me: not others' unopened pages, the hoard below its top three, or a fright to come.
 18. A hard computer never passes up a sure ending that it alone would win, and before the last turn never makes one that it would lose.
+19. I'm never hung up on for 30 minutes of silence without a warning five minutes before.
 
 ## Other rules that a player would notice
 SPEC.md is a short brief, so README.md gives the spells, the treasures and the end of the game.
@@ -59,4 +60,6 @@ SPEC.md is a short brief, so README.md gives the spells, the treasures and the e
 - Over 1,000 games, a hard computer wins at least 70% against one easy computer, and 35% against three. A shared win counts as its share.
 - During a game, anyone playing can have a computer stand in for a player who has left, once. It plays that seat from its next turn, with its sheets, treasures and ward, and knows the pages that they would. That costs no turn, and restarts nobody's three minutes. Their key stays dead, and the stand-in goes when that game ends.
 - Computers have no keys. When no person has a seat any more, the room goes, with its computers, and they don't play on.
-- The server hangs up on a client that sends nothing for 30 minutes, stops for a minute partway through a line, sends a line of over 256 bytes, or falls 64 KB behind in reading.
+- A client that has sent nothing for 25 minutes is warned once, in or out of a room or a game, and nobody else is told. Any line from it, even a blank or refused one, starts the 25 and the 30 minutes afresh, and nothing that the server sends does. If the warning comes late, as after a pause of the server, the hang-up is still five minutes after it.
+- A client that's partway through a line isn't warned, since the minute for that line applies instead.
+- The server also hangs up on a client that stops for a minute partway through a line, sends a line of over 256 bytes, or falls 64 KB behind in reading.

@@ -8,6 +8,8 @@ Each player connects, as with `nc 127.0.0.1 7777`, and types `join ROOM NAME`, a
 
 A player whose connection drops during a game connects again, and types the `rejoin` line that they were given on joining. For ten minutes after the game ends, that line gets them its result.
 
+The server hangs up on anyone who sends nothing for 30 minutes, and warns them after 25. A blank line is enough to stay connected.
+
 Games and results are kept in memory, so a restart loses them. The server keeps the results of the latest 1,000 games at most. It keeps a game whose players are all cut off for ten minutes, but no more than 1,000 such games, and drops the one that was under way for the shortest time to make room.
 
 The server is for friendly company. It has no accounts, passwords or encryption, and anyone who knows a room's name can sit down there or flood it, so pick a name that's hard to guess.

@@ -23,8 +23,12 @@ pub const help = """
   rejoin ROOM KEY     get your seat back after your connection drops
   leave               give up your seat
   rules, help, quit
+  If you send nothing for 30 minutes, you're disconnected. A blank line is enough to stay.
 
   """
+
+pub const silence_warning =
+  "You've been silent for 25 minutes. Press Enter within 5 more to stay connected.\n"
 
 table target_meaning(target: Target) -> Str {
   :caster  => "whoever opened the book"

@@ -815,6 +815,18 @@ test "a client that sends a line every 24 minutes is never warned" with scenario
   })
 }
 
+test "a client that has been warned can still quit, or hear of a shutdown" with scenarios {
+  with_server(() => {
+    gather("den", ["ann", "bob"])
+    wait(26m)
+    expect receive("ann") == warning and receive("bob") == warning
+    reply = write_bytes("ann", "quit\n", 1s)
+    expect reply.bytes() == "The book sighs with relief.\n" and reply.is_closed()
+    send_sigterm()
+    expect receive("bob") == "ann has left.\nThe server is shutting down.\n"
+  })
+}
+
 test "help gives the limit on silence, and how to stay" with scenarios {
   with_server(() => {
     help = send("ann", "help\n")

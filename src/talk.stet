@@ -10,8 +10,12 @@ import ./room { ClientId }
 
 const max_line_size = 256
 
+// People think, and wait for each other, so a client is warned before it's hung up on for silence.
+const silence_before_warning = 25m
+const silence_after_warning = 5m
+
 pub const options: listener.Options = listener.Options {
-  idle_timeout: 30m,  // People think, and wait for each other.
+  idle_timeout: silence_before_warning,
   read_timeout: 60s,
   shutdown_timeout: 4s,
   files_per_connection: 0,
@@ -28,6 +32,7 @@ fn disconnect(client: ClientId) {
 
 pub fn handle_connection(edit connection: listener.Connection) {
   session = Session { client: shared_state.change(Shared, (state, _) => state.connect()) }
+  var heard_at = Clock.monotonic(), is_warned = false
   connection.send(guide.welcome)
   loop {
     outbox = shared_state.change(Shared, (state, _) => state.take_output(session.client))
@@ -39,7 +44,20 @@ pub fn handle_connection(edit connection: listener.Connection) {
       max_line_size,
       lobby.output_signal(session.client),
       () => shared_state.read(Shared, state => state.has_output(session.client)),
-    ) else continue
+    ) catch :idle {
+      // If part of a line has arrived, it's that line's one minute that ran out.
+      if is_warned or connection.buffered_size() > 0 { fail listener.EndReason.idle }
+      connection.send(guide.silence_warning)
+      is_warned = true
+
+      // The timeout counts from the client's last input, and the warning may have come late.
+      connection.idle_timeout = Clock.monotonic() - heard_at + silence_after_warning
+      continue
+    } else continue
+
+    heard_at = Clock.monotonic()
+    is_warned = false
+    connection.idle_timeout = silence_before_warning
     run_line(session.client, line)
   }
 }
