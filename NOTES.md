@@ -1,7 +1,7 @@
 # Notes
 
 ## Open questions about the spec
-- Is it right to refuse `try cast` where the asker's board shows a `?`? The ticket for `try cast` gives no such refusal, but an answer would let anyone read every page for free, against rule 4. So it's refused, even if only one of the two pages is unknown.
+None.
 
 ## Rules that must always hold
 1. A sheet's four pages always move together, and no sheet is lost or copied.

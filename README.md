@@ -12,7 +12,7 @@ The server hangs up on anyone who sends nothing for 30 minutes, and warns them a
 
 Games and results are kept in memory, so a restart loses them. The server keeps the results of the latest 1,000 games at most. It keeps a game whose players are all cut off for ten minutes, but no more than 1,000 such games, and drops the one that was under way for the shortest time to make room.
 
-The server is for friendly company. It has no accounts, passwords or encryption, and anyone who knows a room's name can sit down there or flood it, so pick a name that's hard to guess.
+The server is for friendly company. It has no accounts, passwords or encryption, and anyone who knows a room's name can sit down there, so pick a name that's hard to guess. A stranger can push out results and deserted games, flood a room, or take every free connection.
 
 ## Playing alone
     join den ann
