@@ -106,7 +106,7 @@ proof fn results_agree(
 pub fn forecast_hides_buried(a: Fortunes, b: Fortunes, spell: Spell, caster: Seat) -> Bool {
   proved require caster < a.players and look_alike(a, b)
 
-  claim result
+  claim result and Forecast(a, spell, caster) == Forecast(b, spell, caster)
 
   var after_a = copy a, after_b = copy b
   hits_a = after_a.resolve(spell, caster)

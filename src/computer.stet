@@ -11,6 +11,9 @@ pub type Level = easy | hard
 pub fn choose(level: Level, game: Game, seed: u64) -> Move uses nothing {
   // **Fair moves.** A computer makes only moves that a person could, so it never passes.
   claim could_be_typed(game, result)
+  claim if level is :hard {
+    hard.throws_nothing_away(game.masked(game.current_seat()), result)
+  }
 
   known = game.masked(game.current_seat())
   var rng = random.new(seed)

@@ -68,7 +68,7 @@ spec fn gives_from_top(before: Fortunes, hits: [Hit]) -> Bool {
   }
 }
 
-spec fn is_buried_gift(before: Fortunes, hit: Hit) -> Bool {
+pub spec fn is_buried_gift(before: Fortunes, hit: Hit) -> Bool {
   hit.outcome is :gained(treasure) and not before.treasury.hoard.last_items(3).has(treasure)
 }
 

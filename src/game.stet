@@ -51,9 +51,7 @@ pub fn Game.new(players: PlayerCount, seed: u64) -> Game {
 // The game as one seat knows it. The pages that they can't read, the order of the hoard below its
 // top and the frights to come are replaced by fillers, which are the same whatever the truth is.
 pub fn Game.masked(self, viewer: Seat) -> Game {
-  claim every move: Move {
-    if could_be_typed(result, move) { could_be_typed(self, move) }
-  }
+  claim every move: Move { could_be_typed(result, move) == could_be_typed(self, move) }
 
   Game {
     book: @book.masked(viewer),
@@ -90,16 +88,62 @@ pub data Fright { letter: Char, from: Int, to: Int }
 // All that a person could do on this turn, with the casts in the order of their openings.
 pub fn Game.possible_moves(self) -> List<Move> {
   claim every move in result { could_be_typed(self, move) }
-
-  var moves = List<Move>()
-  for sheet in @loose {
-    if sheet.scribe != @current_seat() { continue }
-    for depth in 0..=@book.sheets.size { moves.push(:insert(sheet.letter, depth)) }
+  claim every move: Move {
+    if could_be_typed(self, move) { result.has(move) }
   }
 
-  for sheet in @book.sheets { moves.push(:refold(sheet.letter)) }
-  for opening in 1..=@book.last_opening() {
+  var moves = List<Move>()
+  for at, sheet in @loose {
+    invariant every held in @loose[..at] {
+      every depth in 0..=@book.sheets.size {
+        held.scribe != @current_seat() or moves.has(:insert(held.letter, depth))
+      }
+    }
+
+    if sheet.scribe != @current_seat() { continue }
+    spec earlier = moves
+    for depth in 0..@book.sheets.size + 1 {
+      invariant every move in earlier { moves.has(move) }
+      invariant every done in 0..depth { moves.has(:insert(sheet.letter, done)) }
+
+      moves.push(:insert(sheet.letter, depth))
+    }
+  }
+
+  spec inserts = moves
+  prove every letter: Char {
+    every depth: Int {
+      if could_be_typed(self, :insert(letter, depth)) { moves.has(:insert(letter, depth)) }
+    }
+  }
+
+  for at, sheet in @book.sheets {
+    invariant every move in inserts { moves.has(move) }
+    invariant every done in @book.sheets[..at] { moves.has(:refold(done.letter)) }
+
+    moves.push(:refold(sheet.letter))
+  }
+
+  spec others = moves
+  for opening in 1..@book.last_opening() + 1 {
+    invariant every move in others { moves.has(move) }
+    invariant every done in 1..opening { @book.is_spent(done) or moves.has(:cast(done)) }
+
     if not @book.is_spent(opening) { moves.push(:cast(opening)) }
+  }
+
+  prove every letter: Char {
+    every depth: Int {
+      if could_be_typed(self, :insert(letter, depth)) { moves.has(:insert(letter, depth)) }
+    }
+  }
+
+  prove every letter: Char {
+    if could_be_typed(self, :refold(letter)) { moves.has(:refold(letter)) }
+  }
+
+  prove every opening: Int {
+    if could_be_typed(self, :cast(opening)) { moves.has(:cast(opening)) }
   }
 
   moves

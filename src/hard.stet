@@ -29,7 +29,7 @@ type Outlook {
 }
 
 pub fn choose(game: Game, edit rng: random.Rng) -> Move {
-  claim could_be_typed(game, result)
+  claim could_be_typed(game, result) and throws_nothing_away(game, result)
 
   var outlook = Outlook(game), moves = candidates(game)
 
@@ -40,10 +40,17 @@ pub fn choose(game: Game, edit rng: random.Rng) -> Move {
 
 // The moves that are worth rating. Only on the last turn can every one be a sure loss.
 fn candidates(game: Game) -> List<Move> {
+  claim every move in result {
+    could_be_typed(game, move) and throws_nothing_away(game, move)
+  }
+
   moves = game.possible_moves()
   wins = moves.filter(move => sure_ending(game, move) == :sole_win)
   if not wins.is_empty() { return wins }
   hopeful = moves.filter(move => sure_ending(game, move) != :loss)
+  spec refold = Move.refold(game.book.sheets[0].letter)
+  prove could_be_typed(game, refold) and moves.has(refold)
+  prove if game.turns_taken < 35 { sure_ending(game, refold) is none and hopeful.has(refold) }
   if hopeful.is_empty() { moves } else { hopeful }
 }
 
@@ -64,6 +71,12 @@ fn sure_ending(game: Game, move: Move) -> Ending? {
 }
 
 fn ending(scores: [Int], seat: Seat) -> Ending {
+  require seat < scores.size
+
+  claim (result is :loss) == any rival in 0..scores.size { scores[rival] > scores[seat] }
+  claim (result is :sole_win)
+    == every rival in 0..scores.size { rival == seat or scores[rival] < scores[seat] }
+
   if scores.any(score => score > scores[seat]) { return :loss }
   if scores.count(score => score == scores[seat]) > 1 { :shared_win } else { :sole_win }
 }

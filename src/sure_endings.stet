@@ -3,6 +3,8 @@
 part of hard
 
 import ./computer
+import ./forecast { Forecast }
+import ./magic { Hit }
 import ./spell_rules as rules
 import ./treasury { Treasure }
 
@@ -13,11 +15,14 @@ spec fn is_sure_ending(before: Game, move: Move, after: Game) -> Bool {
     and if move is :cast(number) {
       before.book.has_opening(number)
         and game.may_read(before.book, number, before.current_seat())
-        and every treasure in before.fortunes.treasury.hoard {
-          after.fortunes.treasury.holder(treasure) is none
-            or before.fortunes.treasury.hoard.last_items(3).has(treasure)
-        }
+        and leaves_buried(before.fortunes, after.fortunes)
     }
+}
+
+spec fn leaves_buried(before: Fortunes, after: Fortunes) -> Bool {
+  every treasure in before.treasury.hoard {
+    after.treasury.holder(treasure) is none or before.treasury.hoard.last_items(3).has(treasure)
+  }
 }
 
 spec fn is_only_winner(fortunes: Fortunes, seat: Seat) -> Bool {
@@ -37,6 +42,10 @@ pub fn takes_sure_win(game: Game, other: Move, seed: u64) -> ProofOnly<Bool> fai
   claim result
 
   chosen = computer.choose(:hard, game, seed)
+  if not (masking_hides_no_ending(game, other) and masking_hides_no_ending(game, chosen)) {
+    return proof_only(false)
+  }
+
   after_other = played(game, other)
   after_chosen = played(game, chosen)
   proof_only(not is_sure_win(game, other, after_other) or is_sure_win(game, chosen, after_chosen))
@@ -49,6 +58,7 @@ pub fn makes_no_sure_loss(game: Game, seed: u64) -> ProofOnly<Bool> fails nothin
   claim result
 
   chosen = computer.choose(:hard, game, seed)
+  if not masking_hides_no_ending(game, chosen) { return proof_only(false) }
   after = played(game, chosen)
   proof_only(
     not is_sure_ending(game, chosen, after)
@@ -56,10 +66,106 @@ pub fn makes_no_sure_loss(game: Game, seed: u64) -> ProofOnly<Bool> fails nothin
   )
 }
 
+// ## Why
+
+// The two rules, as far as `sure_ending` can tell.
+pub spec fn throws_nothing_away(game: Game, move: Move) -> Bool {
+  (every other: Move {
+    if could_be_typed(game, other) and sure_ending(game, other) == :sole_win {
+      sure_ending(game, move) == :sole_win
+    }
+  }) and if game.turns_taken < 35 { sure_ending(game, move) != :loss }
+}
+
+// The computer can tell as much from its masked game as from the real one.
+fn masking_hides_no_ending(game: Game, move: Move) -> Bool fails nothing {
+  proved require could_be_typed(game, move)
+
+  claim result and sure_ending(game.masked(game.current_seat()), move) == sure_ending(game, move)
+
+  seat = game.current_seat()
+  known = game.masked(seat)
+  prove every other: Seat {
+    known.fortunes.treasury.points(other) == game.fortunes.treasury.points(other)
+  }
+
+  if move is :cast(number) {
+    prove known.book.opening(number).spell_seen_by(seat)
+      == game.book.opening(number).spell_seen_by(seat)
+    if game.book.opening(number).spell_seen_by(seat) is some(spell) {
+      if not forecast.forecast_hides_buried(known.fortunes, game.fortunes, spell, seat) {
+        return false
+      }
+
+      prove Forecast(known.fortunes, spell, seat) == Forecast(game.fortunes, spell, seat)
+    }
+  }
+
+  sure_ending(known, move) == sure_ending(game, move)
+}
+
+// The game after the move, which ends just as `sure_ending` says.
 fn played(game: Game, move: Move) -> Game fails nothing {
   proved require not game.is_over() and could_be_typed(game, move)
 
+  claim (sure_ending(game, move) is not none) == is_sure_ending(game, move, result)
+  claim if sure_ending(game, move) is some(told) {
+    (told is :sole_win) == is_only_winner(result.fortunes, game.current_seat())
+      and (told is :loss) == not rules.has_highest_score(result.fortunes, game.current_seat())
+  }
+
+  seat = game.current_seat()
   var after = copy game
-  _ = after.play(game.current_seat(), move) catch _ { panic("the move is possible") }
+  event = after.play(seat, move) catch _ { panic("the move is possible") }
+  prove after.is_over() == (game.turns_taken == 35 or after.fortunes.treasury.hoard.is_empty())
+  :cast(number) = move else return after
+  :cast(casting) = event else panic("a cast is announced")
+  foretold = game.forecast(seat, number) catch _ { return after }
+  var fortunes = copy game.fortunes
+  hits = fortunes.resolve(foretold.spell, seat)
+  prove foretold.spell == casting.spell
+  prove identical(fortunes, after.fortunes) and hits == casting.hits
+  prove foretold.foretells(game.fortunes, fortunes, hits)
+  prove every treasure in game.fortunes.treasury.hoard {
+    game.fortunes.treasury.holder(treasure) is none
+  }
+
+  proof sure_if_no_blind_gift(foretold, game.fortunes, fortunes, seat, hits)
+  prove every each in 0..fortunes.players {
+    foretold.scores[each].after is none
+      or foretold.scores[each].after == fortunes.treasury.points(each)
+  }
+
   after
+}
+
+proof fn sure_if_no_blind_gift(
+  foretold: Forecast,
+  before: Fortunes,
+  after: Fortunes,
+  caster: Seat,
+  hits: [Hit],
+) {
+  require foretold.foretells(before, after, hits)
+    and rules.is_whole_truth(before, after, caster, hits)
+  require every treasure in before.treasury.hoard {
+    if after.treasury.holder(treasure) is some(gainer) { gainer < before.players }
+  }
+
+  claim (every score in foretold.scores { score.after is not none }) == leaves_buried(before, after)
+
+  prove every treasure: Treasure {
+    before.treasury.hoard.has(treasure) == (before.treasury.holder(treasure) is none)
+  }
+
+  if hits.first_where(hit => forecast.is_buried_gift(before, hit)) is some(hit)
+      and hit.outcome is :gained(treasure) {
+    prove before.treasury.hoard.has(treasure) and after.treasury.holder(treasure) == hit.seat
+    prove not leaves_buried(before, after)
+    prove foretold.scores[hit.seat].after is none
+  } else {
+    prove every hit in hits { not forecast.is_buried_gift(before, hit) }
+    prove every seat in 0..before.players { foretold.scores[seat].after is not none }
+    prove leaves_buried(before, after)
+  }
 }

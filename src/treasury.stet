@@ -43,6 +43,8 @@ pub fn Treasury.new(edit rng: random.Rng) -> Treasury {
 
 // The same treasury, but with the part of the hoard that nobody sees in the table's order.
 pub fn Treasury.masked(self) -> Treasury {
+  claim result.looks_like(self) and result.hoard.size == @hoard.size
+
   top = @hoard.last_items(hoard_preview)
   buried = Treasure.all.filter(treasure => not @holders.has(treasure) and not top.has(treasure))
   prove @hoard == @hoard[..@hoard.size - top.size] + top
@@ -56,7 +58,23 @@ pub fn Treasury.masked(self) -> Treasury {
       == if @holders.has(treasure) or top.has(treasure) { 0 } else { 1 }
   }
 
-  Treasury { hoard: buried + top, holders: @holders }
+  masked = Treasury { hoard: buried + top, holders: @holders }
+  proof hoards_are_as_large(masked, self)
+  masked
+}
+
+proof fn hoards_are_as_large(a: Treasury, b: Treasury) {
+  require identical(a.holders, b.holders)
+
+  claim a.hoard.size == b.hoard.size
+
+  prove every treasure: Treasure {
+    a.hoard.count(each => each == treasure) == b.hoard.count(each => each == treasure)
+  }
+
+  prove every treasure: Treasure { a.hoard.count_of(treasure) == b.hoard.count_of(treasure) }
+
+  permutation_size(a.hoard, b.hoard)
 }
 
 // Whether the two differ at most in the hoard below its top three.
