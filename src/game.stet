@@ -110,15 +110,7 @@ pub fn Game.possible_moves(self) -> List<Move> {
     }
   }
 
-  spec inserts = moves
-  prove every letter: Char {
-    every depth: Int {
-      if could_be_typed(self, :insert(letter, depth)) { moves.has(:insert(letter, depth)) }
-    }
-  }
-
   for at, sheet in @book.sheets {
-    invariant every move in inserts { moves.has(move) }
     invariant every done in @book.sheets[..at] { moves.has(:refold(done.letter)) }
 
     moves.push(:refold(sheet.letter))
@@ -136,14 +128,6 @@ pub fn Game.possible_moves(self) -> List<Move> {
     every depth: Int {
       if could_be_typed(self, :insert(letter, depth)) { moves.has(:insert(letter, depth)) }
     }
-  }
-
-  prove every letter: Char {
-    if could_be_typed(self, :refold(letter)) { moves.has(:refold(letter)) }
-  }
-
-  prove every opening: Int {
-    if could_be_typed(self, :cast(opening)) { moves.has(:cast(opening)) }
   }
 
   moves

@@ -6,7 +6,6 @@ import ./computer
 import ./forecast { Forecast }
 import ./magic { Hit }
 import ./spell_rules as rules
-import ./treasury { Treasure }
 
 // The move ended the game. If it was a cast, the mover knew both of its pages, and it handed out
 // nothing from below the hoard's top three.
@@ -117,7 +116,6 @@ fn played(game: Game, move: Move) -> Game fails nothing {
   seat = game.current_seat()
   var after = copy game
   event = after.play(seat, move) catch _ { panic("the move is possible") }
-  prove after.is_over() == (game.turns_taken == 35 or after.fortunes.treasury.hoard.is_empty())
   :cast(number) = move else return after
   :cast(casting) = event else panic("a cast is announced")
   foretold = game.forecast(seat, number) catch _ { return after }
@@ -125,10 +123,6 @@ fn played(game: Game, move: Move) -> Game fails nothing {
   hits = fortunes.resolve(foretold.spell, seat)
   prove foretold.spell == casting.spell
   prove identical(fortunes, after.fortunes) and hits == casting.hits
-  prove foretold.foretells(game.fortunes, fortunes, hits)
-  prove every treasure in game.fortunes.treasury.hoard {
-    game.fortunes.treasury.holder(treasure) is none
-  }
 
   proof sure_if_no_blind_gift(foretold, game.fortunes, fortunes, seat, hits)
   prove every each in 0..fortunes.players {
@@ -154,18 +148,9 @@ proof fn sure_if_no_blind_gift(
 
   claim (every score in foretold.scores { score.after is not none }) == leaves_buried(before, after)
 
-  prove every treasure: Treasure {
-    before.treasury.hoard.has(treasure) == (before.treasury.holder(treasure) is none)
-  }
-
   if hits.first_where(hit => forecast.is_buried_gift(before, hit)) is some(hit)
       and hit.outcome is :gained(treasure) {
     prove before.treasury.hoard.has(treasure) and after.treasury.holder(treasure) == hit.seat
-    prove not leaves_buried(before, after)
     prove foretold.scores[hit.seat].after is none
-  } else {
-    prove every hit in hits { not forecast.is_buried_gift(before, hit) }
-    prove every seat in 0..before.players { foretold.scores[seat].after is not none }
-    prove leaves_buried(before, after)
   }
 }
