@@ -28,7 +28,7 @@ A computer knows only what a person in its seat would. Easy casts the best spell
 | one easy computer | 93% |
 | three easy computers | 55% |
 
-It had each seat equally often, and a shared win counts as its share. On the built server, three hard computers in a row took 1.3 ms to move, and at most 3.2 ms in 1,000 games.
+It had each seat equally often, and a shared win counts as its share. On the built server, three hard computers in a row took 2.0 ms to move, and at most 5.8 ms in 1,000 games.
 
 ## The game
 Twelve sheets are dealt out equally, and each player's first one starts in the book. A sheet has a target and an effect on its outside, and another pair on its inside. The sheets lie one inside another, so except at the center, a spell takes its target from one sheet and its effect from the next.
@@ -125,6 +125,7 @@ The proofs are about games and rooms, and don't rule out a panic. These jobs, wh
 **Computers**
 - A computer's choice doesn't depend on others' unopened pages, the hoard below its top three, or the frights to come (src/secrets.stet). Its random choices come from a seed of its own. That the seed is fresh for each move isn't proved.
 - Its choice is a move that a person in its seat could make, and never a pass. The room makes just that move, as long as a person has a seat, and after that only passes. That it plays at the level asked for is only tested.
+- If any move is a sure ending that a hard computer alone would win, it chooses such a move. Before turn 36, it never chooses a sure ending that leaves it without a share of the win (src/sure_endings.stet). A sure ending is a move that ends the game: an insert, a refold, or a cast whose pages it knows and that hands out nothing from below the hoard's top three.
 - No move, `start` or `leave` ends with a game waiting for a computer.
 - During a game, a computer gets a seat only by a `bot` that names a player who has left, and no key gets that seat back. `dismiss` never removes a person.
 - The proofs under Secrets cover a computer's pages as they do anyone's. Its moves can hint at them, as a person's can.
@@ -136,6 +137,8 @@ The proofs are about games and rooms, and don't rule out a panic. These jobs, wh
 - Over many short games in one room, every `rejoin` and `skip` is told what a plain model says, and a result is the ending and nothing more (src/absences.tests).
 - As people, computers and stand-ins come and go, each connection is sent exactly what a plain model says (src/company.tests).
 - Easy's choices are those that a plain model allows, and are about equally likely (src/easy.tests). Hard wins at least 70% of 1,000 games against one easy computer, and 35% against three (src/computer.tests). The test of their speed only looks at the median.
+- In 1,800 drawn endgames, hard's choice follows the two rules about sure endings, and is the same when all that's hidden from it is changed (src/endings.tests).
+- Wherever a client is and whatever news it's sent, it's warned once after 25 silent minutes and hung up on five minutes later, even if the warning came late (src/main.tests).
 - Among thousands of games that are deserted, rejoined and left to expire, those that are kept are the ones that a plain model keeps (src/lobby.tests).
 - Every deal has the whole deck, any page or treasure can be anywhere, and each order of play is about equally likely. No two of 2,000 rooms get the same deal or key. A game's deal and frights come from a fresh 64-bit seed, by a generator that isn't cryptographic, and nothing checks how hard that is to work out.
 - The wording, and that a game goes on to its end when players leave.

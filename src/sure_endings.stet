@@ -1,4 +1,4 @@
-// Proves that a hard computer doesn't throw a game away. Nothing calls this code. Each function
+// Proves that a hard computer doesn't throw a game away. Nothing calls this code. Each rule
 // makes the computer's move in the real game, and looks at what came of it.
 part of hard
 
@@ -65,7 +65,7 @@ pub fn makes_no_sure_loss(game: Game, seed: u64) -> ProofOnly<Bool> fails nothin
   )
 }
 
-// ## Why
+// ## The proof
 
 // The two rules, as far as `sure_ending` can tell.
 pub spec fn throws_nothing_away(game: Game, move: Move) -> Bool {
