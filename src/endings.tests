@@ -145,6 +145,16 @@ test "on the last turn, hard takes a small sure win over a chance of a large one
   }
 }
 
+// The same scores, but rex can't read both pages of any opening.
+fn behind_and_unsure(seed: Int) -> Game {
+  dealt_around([], "ABC", 36, Fortunes(2, holding([[:pearl, :comb], [:ladder, :slipper]])), seed)
+}
+
+test "on the last turn, hard casts blindly if any other move is a sure loss" {
+  expect scores(behind_and_unsure(0)) == [6, 5]
+  expect choices(:hard, behind_and_unsure).all(((move, _)) => move is :cast(_))
+}
+
 // ## A model, from the ticket. It makes each move in the real game, and looks at what came of it.
 
 fn is_sure(game: Game, move: Move, after: Game) -> Bool {

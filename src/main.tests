@@ -58,6 +58,20 @@ test "a mistake is explained, and the connection stays open" with scenarios {
   })
 }
 
+test "a command that needs a room or a game says so" with scenarios {
+  with_server(() => {
+    _ = receive("ann")
+    for line in ["leave", "skip", "try refold A"] {
+      expect send("ann", "{line}\n") == "! You aren't in a room. Type join ROOM NAME.\n"
+    }
+
+    gather("den", ["ann"])
+    for line in ["skip", "try refold A", "try insert C 1"] {
+      expect send("ann", "{line}\n") == "! No game is being played.\n"
+    }
+  })
+}
+
 test "of six who join at once, four get a seat" with scenarios {
   with_server(() => {
     replies = simulate(only: [], () => tasks.map_index(6, i => send("p{i}", "join den p{i}\n")))
@@ -122,6 +136,21 @@ test "a player who tries a move out of turn sees their own pages" with scenarios
     preview = send(second, "try refold a\n")
     expect preview.contains("  1  A ") and between(preview, "  1  A ", "|").contains("?")
     expect between(preview, "  2  B {second}", "B {second}").count("*") == 2
+  })
+}
+
+test "a try of an insert or a refold is refused as that move is" with scenarios {
+  with_server(() => {
+    [first, second] = start_game("den", ["ann", "bob"]) else panic("two players")
+    before = send(second, "look\n")
+    expect send(second, "try refold D\n") == "! That sheet isn't in the book.\n"
+    for depth in [0, 4] {
+      expect send(second, "try insert D {depth}\n")
+        == "! The depth has to be from 1, the cover, to one past the innermost sheet.\n"
+    }
+
+    expect send(second, "try insert D 3\n").contains("center: 1:A 2:B 3:D\n")
+    expect send(second, "look\n") == before and receive(first) == ""
   })
 }
 
@@ -191,6 +220,39 @@ test "the game goes on without a player who leaves, and ends when all have" with
   })
 }
 
+test "a player who quits during a game is out for good, and a computer can take over"
+    with scenarios {
+  with_server(() => {
+    [first, second] = start_game_with_keys(["ann", "bob"]) else panic("two players")
+    reply = write_bytes(first.name, "quit\n", 1s)
+    expect reply.bytes() == "The book sighs with relief.\n" and reply.is_closed()
+
+    told = receive(second.name)
+    board = send(second.name, "look\n")
+    expect told == "{first.name} has left.\n{first.name}'s turn is skipped.\n{board}"
+    expect board.starts_with("\n-- Turn 2 of 36 --")
+    expect is_refused_as_wrong_key("new", first.rejoin)
+    expect send(second.name, "bot {first.name} easy\n")
+      == "A computer (easy) takes over for {first.name}.\n"
+  })
+}
+
+test "the book can hold all twelve sheets, and three players can share a win" with scenarios {
+  with_server(() => {
+    order = start_game("den", ["ann", "bob", "cy"])
+    for turn, letter in "DEFGHIJKL".char_list() { _ = send(order[turn % 3], "insert {letter} 1\n") }
+    _ = receive(order[0])
+    board = send(order[0], "look\n")
+    expect board.contains(" 1:L 2:K 3:J 4:I 5:H 6:G 7:F 8:E 9:D 10:A 11:B 12:C\n")
+    rows = board.lines().filter(line => line.contains("|"))
+    expect rows.filter_map(row => row.words().get(0)?.to_int()) == List.filled_by(23, i => i + 1)
+    expect board.contains("\nYour hand is empty.\n")
+
+    for turn in 0..27 { _ = send(order[turn % 3], "refold A\n") }
+    expect receive(order[0]).contains("\n{order.join(" and ")} share the win!\n")
+  })
+}
+
 test "when everyone starts and moves at once, there's one game and no turn is taken twice"
     with scenarios {
   with_server(() => {
@@ -251,6 +313,16 @@ test "each player who comes back is shown their own view, in turn or out of it" 
       rejoin = between(advice[i], "connect again and type: ", "\n")
       expect send(name, "{rejoin}\n").cut('\n').1 == "{name} is back.\n{board}"
     }
+  })
+}
+
+test "a rejoin line works in capitals, key and all" with scenarios {
+  with_server(() => {
+    [first, _] = start_game_with_keys(["ann", "bob"]) else panic("two players")
+    board = send(first.name, "look\n")
+    close(first.name)
+    _ = receive("new")
+    expect send("new", first.rejoin.upper_ascii()) == "{first.name} is back.\n{board}"
   })
 }
 
