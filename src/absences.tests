@@ -9,6 +9,7 @@ import ./lobby { Lobby, empty_lobby, enter_line, game_of_room, set_game_of_room 
 import ./paper { random_move }
 import ./room { ClientId }
 import ./screen
+import ./testing/wording { key_in, order_in }
 
 type Standing = connected(ClientId) | cut_off(since: MonotonicTime) | seatless
 
@@ -40,15 +41,14 @@ fn Model.reply_to(edit self, client: ClientId, line: Str) -> Text {
 fn Model.join(edit self) {
   client = @lobby.connect()
   name = Name.of("p{@holders.size}") else panic("that's a name")
-  if @reply_to(client, "join den {name}").cut_text("rejoin den ").1 is some(rest) {
-    @holders.push(Holder { name, key: rest.cut('\n').0, standing: :connected(client) })
+  if key_in(@reply_to(client, "join den {name}")) is some(key) {
+    @holders.push(Holder { name, key, standing: :connected(client) })
   }
 }
 
 // Puts the new game forward to its last few turns, so that games often end, and with other scores.
 fn Model.start(edit self, client: ClientId, edit rng: random.Rng) {
-  reply = @reply_to(client, "start")
-  order = (reply.cut_text("The order of play is ").1 else return).cut('.').0.split_text(", ")
+  order = order_in(@reply_to(client, "start")) else return
   @order =
     order.map(name => @holders.find_where(holder => holder.name == name) else panic("{name}"))
   var game = game_of_room(@lobby, "den") else panic("a game has started")

@@ -4,12 +4,12 @@ import random
 import shared_state { Tx }
 import ./command { Name }
 import ./computer { Level }
-import ./evening { move_words }
 import ./game { Game, Move }
 import ./lobby { Lobby, empty_lobby, enter_line }
 import ./magic { PlayerCount }
 import ./room { ClientId }
 import ./screen
+import ./testing/wording { key_in, move_words }
 
 const names: List<Name> = ["ann", "bob", "cy", "di", "eve"]
 
@@ -80,7 +80,8 @@ fn Model.join(edit self, name: Name) {
   }
 
   (advice, news) = reply.cut('\n')
-  @sit_down(Sitter { name, chair: :person(client), key: advice.last_bytes(32) })
+  key = key_in(advice) else panic("{name} was given no key")
+  @sit_down(Sitter { name, chair: :person(client), key })
   expect news == replace(edit @sitters[@sitters.size - 1].due, "")
 }
 

@@ -12,6 +12,7 @@ import ./page { PageId }
 import ./paper { random_move }
 import ./room { ClientId }
 import ./screen
+import ./testing/wording { key_in, move_words, order_in }
 
 const names: List<Name> = ["ann", "bob", "cy", "di", "eve"]
 
@@ -33,15 +34,6 @@ fn Evening.new() -> Evening {
 }
 
 fn Evening.game(self) -> Game? { game_of_room(@lobby, "den") }
-
-pub fn move_words(move: Move) -> Text {
-  match move {
-    :insert(letter, depth) => "insert {letter} {depth + 1}"
-    :refold(letter) => "refold {letter}"
-    :cast(opening) => "cast {opening}"
-    :pass => "pass"
-  }
-}
 
 // Returns what each guest is sent. A rejoin comes from a new connection, and the old one may
 // still be open.
@@ -65,10 +57,6 @@ fn Evening.take_step(edit self, who: Int, step: Step) -> List<Text> {
   }
 
   @guests.map(guest => @lobby.take_output(guest.client).text)
-}
-
-fn between(text: Str, start: Str, end: Str) -> Text? {
-  (try text.cut_text(start).1).cut_text(end).0
 }
 
 // Takes a step, and checks what everyone is sent.
@@ -105,15 +93,15 @@ fn Evening.check_step(edit self, who: Int, step: Step, edit rng: random.Rng) {
 // Follows the room from what the guest who took a step was told.
 fn Evening.take_notes(edit self, before: Evening, who: Int, step: Step, reply: Str) {
   edit guest = @guests[who]
-  if between(reply, "type: rejoin den ", "\n") is some(key) {
+  if key_in(reply) is some(key) {
     guest.key = key
     guest.is_seated = true
   }
 
   if step is :rejoin { guest.is_seated = reply.starts_with("{guest.name} is back.") }
   if step is :lose_connection or reply.starts_with("You have left") { guest.is_seated = false }
-  if between(reply, "The order of play is ", ".") is some(order) {
-    @order = order.split_text(", ").map(name => Name.of(name) else panic("{name} isn't a name"))
+  if order_in(reply) is some(order) {
+    @order = order
     @opened = Set()
   }
 

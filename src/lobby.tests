@@ -1,6 +1,7 @@
 import random
 import ./game { Game }
 import ./room { game_in, set_game }
+import ./testing/wording { rejoin_line_in }
 
 fn Lobby.type_line(edit self, edit tx: Tx, client: ClientId, line: Str) {
   @run(edit tx, client, command.parse(line))
@@ -53,8 +54,8 @@ fn Lobby.reply_to(edit self, client: ClientId, line: Str) -> Text {
 fn Lobby.seat_two(edit self, room_name: Str, names: [Text] = ["p0", "p1"]) -> List<Guest> {
   names.map(name => {
     client = @connect()
-    advice = @reply_to(client, "join {room_name} {name}").cut_text("and type: ").1
-    Guest { client, rejoin: (advice else panic("{room_name} is taken")).cut('\n').0 }
+    reply = @reply_to(client, "join {room_name} {name}")
+    Guest { client, rejoin: rejoin_line_in(reply) else panic("{room_name} is taken") }
   })
 }
 
@@ -256,7 +257,7 @@ test "no mix of commands leaves a client, a seat or a room stranded" (seed: u32)
     enter_line(edit lobby, clients[who], line)
     for person, edit client in clients {
       outbox = lobby.take_output(client)
-      if outbox.text.cut_text("and type: ").1 is some(rest) { rejoins[person] = rest.cut('\n').0 }
+      if rejoin_line_in(outbox.text) is some(rejoin) { rejoins[person] = rejoin }
       if outbox.is_last or rng.below(100) == 0 {
         lobby.disconnect(edit tx, client)
         client = lobby.connect()

@@ -3,6 +3,7 @@
 import tasks
 import server/scenarios { checkpoint, close, send_sigterm, wait, write_bytes, write_bytes_until }
 import ./guide
+import ./testing/wording { between, order_in, rejoin_line_in }
 
 fn with_server(scenario: fn()) {
   scenarios.run(main, settings: ["--listen", "127.0.0.1:8090"], scenario)
@@ -15,25 +16,25 @@ fn send(connection: Str, text: Str) -> Text {
 
 fn receive(connection: Str) -> Text { send(connection, "") }
 
+// Seats a player in the room, and returns the line that gets them their seat back.
+fn sit_down(room: Str, name: Str) -> Text {
+  reply = send(name, "join {room} {name}\n")
+  expect reply.contains("{name} sits down")
+  "{rejoin_line_in(reply) else panic("{name} was given no key")}\n"
+}
+
 // Connects each player, seats them in the room, and reads all that they've been sent.
 fn gather(room: Str, names: [Text]) {
-  for name in names {
-    expect send(name, "join {room} {name}\n").contains("{name} sits down")
-  }
-
+  for name in names { _ = sit_down(room, name) }
   for name in names { _ = receive(name) }
 }
 
 // Starts a game, and returns the players' names in the order of play.
 fn start_game(room: Str, names: [Text]) -> List<Text> {
   gather(room, names)
-  order = between(send(names[0], "start\n"), "The order of play is ", ".")
+  order = order_in(send(names[0], "start\n")) else panic("the game didn't start")
   for name in names { _ = receive(name) }
-  order.split_text(", ").map(name => "{name}")
-}
-
-fn between(text: Str, start: Str, end: Str) -> Text {
-  (text.cut_text(start).1 else panic("no `{start}` in {text}")).cut_text(end).0
+  order.map(name => "{name}")
 }
 
 test "players hear who comes to their room and who goes, and nothing of others" with scenarios {
@@ -267,19 +268,19 @@ test "when everyone starts and moves at once, there's one game and no turn is ta
       expect told.count("{name} refolds") + told.count("! It isn't your turn.") == 2
       expect moves >= 1 and told.contains("-- Turn {moves + 1} of 36 --")
 
-      order = between(told, "The order of play is ", ".").split_text(", ").list()
+      order = order_in(told) else panic("the game didn't start")
       movers = told.lines().filter(line => line.contains("refolds")).map(line => line.cut(' ').0)
-      expect movers == List.filled_by(moves, turn => order[turn % 3])
+      expect movers == List.filled_by(moves, turn => order[turn % 3][..])
     }
   })
 }
 
 // Starts a game in the den between ann and bob, and returns the line that gets ann her seat back.
 fn start_game_with_key() -> Text {
-  line = between(send("ann", "join den ann\n"), "connect again and type: ", "\n")
+  rejoin = sit_down("den", "ann")
   expect send("bob", "join den bob\nstart\n").contains("The candle is lit")
   _ = receive("ann")
-  "{line}\n"
+  rejoin
 }
 
 test "a player who is cut off gets their seat back, and only with their key" with scenarios {
@@ -304,14 +305,13 @@ test "a player who is cut off gets their seat back, and only with their key" wit
 test "each player who comes back is shown their own view, in turn or out of it" with scenarios {
   with_server(() => {
     names: List<Text> = ["ann", "bob", "cy"]
-    advice = names.map(name => send(name, "join den {name}\n"))
+    rejoins = names.map(name => sit_down("den", name))
     _ = send("ann", "start\n")
     for i, name in names {
       _ = receive(name)
       board = send(name, "look\n")
       close(name)
-      rejoin = between(advice[i], "connect again and type: ", "\n")
-      expect send(name, "{rejoin}\n").cut('\n').1 == "{name} is back.\n{board}"
+      expect send(name, rejoins[i]).cut('\n').1 == "{name} is back.\n{board}"
     }
   })
 }
@@ -405,14 +405,12 @@ data Guest { name: Text, rejoin: Text }
 
 // Starts a game in the den, and returns its players in the order of play.
 fn start_game_with_keys(names: [Text]) -> List<Guest> {
-  guests = names.map(name => {
-    line = between(send(name, "join den {name}\n"), "connect again and type: ", "\n")
-    Guest { name, rejoin: "{line}\n" }
-  })
-
-  order = between(send(names[0], "start\n"), "The order of play is ", ".").split_text(", ").list()
+  guests = names.map(name => Guest { name, rejoin: sit_down("den", name) })
+  order = order_in(send(names[0], "start\n")) else panic("the game didn't start")
   for name in names { _ = receive(name) }
-  guests.sorted_by(guest => order.find(guest.name) else panic("everyone plays"))
+  guests.sorted_by(
+    guest => order.find_where(name => name == guest.name) else panic("everyone plays")
+  )
 }
 
 test "the first player back has to wait three minutes before they skip anyone" with scenarios {
@@ -568,10 +566,11 @@ const under_way = "! A game is already under way in that room.\n"
 // play is the one that's wanted. Returns her, and what she was told of that start.
 fn start_with_computers(lines: Str, order: Str) -> (Guest, Text) {
   loop {
-    rejoin = between(send("ann", "join den ann\n{lines}"), "connect again and type: ", "\n")
+    rejoin = sit_down("den", "ann")
+    _ = send("ann", lines)
     told = send("ann", "start\n")
     if told.contains("The order of play is {order}.") {
-      return (Guest { name: "ann", rejoin: "{rejoin}\n" }, told)
+      return (Guest { name: "ann", rejoin }, told)
     }
 
     _ = send("ann", "leave\n")
@@ -926,7 +925,7 @@ test "wherever a client is, and whatever it's told, only its own silence gets it
   set_time_limit(120s)
   with_server(() => {
     // Bob's connection is replaced before it can time out, which is also news for ann.
-    rejoin = between(send("bob0", "join den bob\n"), "connect again and type: ", "\n")
+    rejoin = sit_down("den", "bob")
     _ = send("ann", match whereabouts {
       :outside => ""
       :between_games => "join den ann\n"
@@ -941,7 +940,7 @@ test "wherever a client is, and whatever it's told, only its own silence gets it
         if silent == 30 { return }
         if silent % 10 == 1 or lull.then is :news {
           bobs += 1
-          _ = send("bob{bobs}", "{rejoin}\n")
+          _ = send("bob{bobs}", rejoin)
           expect receive("ann") == if whereabouts is :outside { "" } else { "bob is back.\n" }
         }
       }
