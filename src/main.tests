@@ -3,39 +3,11 @@
 import tasks
 import server/scenarios { checkpoint, close, send_sigterm, wait, write_bytes, write_bytes_until }
 import ./guide
-import ./testing/wording { between, order_in, rejoin_line_in }
-
-fn with_server(scenario: fn()) {
-  scenarios.run(main, settings: ["--listen", "127.0.0.1:8090"], scenario)
+import ./testing/scene {
+  Started, gather, is_refused_as_wrong_key, receive, refold_in_turn, send, sit_down, start_game,
+  with_server,
 }
-
-// Sends text on the named connection, which stays open, and returns what arrives within a second.
-fn send(connection: Str, text: Str) -> Text {
-  write_bytes(connection, text, 1s).bytes().utf8_lossy()
-}
-
-fn receive(connection: Str) -> Text { send(connection, "") }
-
-// Seats a player in the room, and returns the line that gets them their seat back.
-fn sit_down(room: Str, name: Str) -> Text {
-  reply = send(name, "join {room} {name}\n")
-  expect reply.contains("{name} sits down")
-  "{rejoin_line_in(reply) else panic("{name} was given no key")}\n"
-}
-
-// Connects each player, seats them in the room, and reads all that they've been sent.
-fn gather(room: Str, names: [Text]) {
-  for name in names { _ = sit_down(room, name) }
-  for name in names { _ = receive(name) }
-}
-
-// Starts a game, and returns the players' names in the order of play.
-fn start_game(room: Str, names: [Text]) -> List<Text> {
-  gather(room, names)
-  order = order_in(send(names[0], "start\n")) else panic("the game didn't start")
-  for name in names { _ = receive(name) }
-  order.map(name => "{name}")
-}
+import ./testing/wording { between, order_in }
 
 test "players hear who comes to their room and who goes, and nothing of others" with scenarios {
   with_server(() => {
@@ -83,7 +55,7 @@ test "of six who join at once, four get a seat" with scenarios {
 
 test "a move is told to both players, and the next one is shown the board" with scenarios {
   with_server(() => {
-    [first, second] = start_game("den", ["ann", "bob"]) else panic("two players")
+    [first, second] = start_game(["ann", "bob"]).order else panic("two players")
     expect send(second, "refold a\n") == "! It isn't your turn.\n"
     expect send(first, "insert d 1\n") == "! That sheet isn't in your hand.\n"
 
@@ -102,7 +74,7 @@ test "a move is told to both players, and the next one is shown the board" with 
 test "a cast is what its pages' scribe saw there, and the other player learns just those"
     with scenarios {
   with_server(() => {
-    [first, second] = start_game("den", ["ann", "bob"]) else panic("two players")
+    [first, second] = start_game(["ann", "bob"]).order else panic("two players")
     words = between(send(second, "look\n"), "  2  B {second}", "B {second}").replace("*", "")
     expect send(first, "refold a\n").starts_with("{first} refolds sheet A inside out.\n")
     _ = receive(second)
@@ -116,7 +88,7 @@ const unknown_pages = "! You can only try a cast if you know both of its pages.\
 
 test "trying a move shows its result to that player alone, and changes nothing" with scenarios {
   with_server(() => {
-    [first, second] = start_game("den", ["ann", "bob"]) else panic("two players")
+    [first, second] = start_game(["ann", "bob"]).order else panic("two players")
     before = send(second, "look\n")
     expect send(second, "try insert d 1\n").contains("center: 1:D 2:A 3:B\n")
     expect send(second, "try insert c 1\n") == "! That sheet isn't in your hand.\n"
@@ -133,7 +105,7 @@ test "trying a move shows its result to that player alone, and changes nothing" 
 
 test "a player who tries a move out of turn sees their own pages" with scenarios {
   with_server(() => {
-    [_, second] = start_game("den", ["ann", "bob"]) else panic("two players")
+    [_, second] = start_game(["ann", "bob"]).order else panic("two players")
     preview = send(second, "try refold a\n")
     expect preview.contains("  1  A ") and between(preview, "  1  A ", "|").contains("?")
     expect between(preview, "  2  B {second}", "B {second}").count("*") == 2
@@ -142,7 +114,7 @@ test "a player who tries a move out of turn sees their own pages" with scenarios
 
 test "a try of an insert or a refold is refused as that move is" with scenarios {
   with_server(() => {
-    [first, second] = start_game("den", ["ann", "bob"]) else panic("two players")
+    [first, second] = start_game(["ann", "bob"]).order else panic("two players")
     before = send(second, "look\n")
     expect send(second, "try refold D\n") == "! That sheet isn't in the book.\n"
     for depth in [0, 4] {
@@ -160,7 +132,7 @@ test "a try of a cast is refused as the cast is, and a malformed try is explaine
     gather("attic", ["cy"])
     expect send("cy", "try cast 1\n") == "! No game is being played.\n"
 
-    [first, second] = start_game("den", ["ann", "bob"]) else panic("two players")
+    [first, second] = start_game(["ann", "bob"]).order else panic("two players")
     for line in ["try cast 0", "try cast 99"] {
       expect send(first, "{line}\n") == "! The book has no opening with that number.\n"
     }
@@ -197,10 +169,10 @@ test "a game needs two players, keeps latecomers out, and can be played again" w
     expect send("cy", "leave\n") == "You have left attic.\n"
     expect send("cy", "look\n").starts_with("! You aren't in a room.")
 
-    order = start_game("den", ["ann", "bob"])
+    order = start_game(["ann", "bob"]).order
     expect send("cy", "join den cy\n") == "! A game is already under way in that room.\n"
     expect send("ann", "start\n") == "! A game is already under way in that room.\n"
-    for turn in 0..36 { _ = send(order[turn % 2], "refold a\n") }
+    refold_in_turn(order, 36)
     expect receive(order[0]).ends_with(" share the win!\nType start to play again.\n")
     expect send("cy", "join den cy\nstart\n").contains("-- Turn 1 of 36 --")
   })
@@ -208,7 +180,7 @@ test "a game needs two players, keeps latecomers out, and can be played again" w
 
 test "the game goes on without a player who leaves, and ends when all have" with scenarios {
   with_server(() => {
-    [first, second, third] = start_game("den", ["ann", "bob", "cy"]) else panic("three players")
+    [first, second, third] = start_game(["ann", "bob", "cy"]).order else panic("three players")
     _ = send(second, "leave\n")
     _ = send(first, "leave\n")
     skips = "{first}'s turn is skipped.\n{second}'s turn is skipped.\n"
@@ -224,23 +196,23 @@ test "the game goes on without a player who leaves, and ends when all have" with
 test "a player who quits during a game is out for good, and a computer can take over"
     with scenarios {
   with_server(() => {
-    [first, second] = start_game_with_keys(["ann", "bob"]) else panic("two players")
-    reply = write_bytes(first.name, "quit\n", 1s)
+    game = start_game(["ann", "bob"])
+    [first, second] = game.order else panic("two players")
+    reply = write_bytes(first, "quit\n", 1s)
     expect reply.bytes() == "The book sighs with relief.\n" and reply.is_closed()
 
-    told = receive(second.name)
-    board = send(second.name, "look\n")
-    expect told == "{first.name} has left.\n{first.name}'s turn is skipped.\n{board}"
+    told = receive(second)
+    board = send(second, "look\n")
+    expect told == "{first} has left.\n{first}'s turn is skipped.\n{board}"
     expect board.starts_with("\n-- Turn 2 of 36 --")
-    expect is_refused_as_wrong_key("new", first.rejoin)
-    expect send(second.name, "bot {first.name} easy\n")
-      == "A computer (easy) takes over for {first.name}.\n"
+    expect is_refused_as_wrong_key("new", game.rejoin[first])
+    expect send(second, "bot {first} easy\n") == "A computer (easy) takes over for {first}.\n"
   })
 }
 
 test "the book can hold all twelve sheets, and three players can share a win" with scenarios {
   with_server(() => {
-    order = start_game("den", ["ann", "bob", "cy"])
+    order = start_game(["ann", "bob", "cy"]).order
     for turn, letter in "DEFGHIJKL".char_list() { _ = send(order[turn % 3], "insert {letter} 1\n") }
     _ = receive(order[0])
     board = send(order[0], "look\n")
@@ -249,7 +221,7 @@ test "the book can hold all twelve sheets, and three players can share a win" wi
     expect rows.filter_map(row => row.words().get(0)?.to_int()) == List.filled_by(23, i => i + 1)
     expect board.contains("\nYour hand is empty.\n")
 
-    for turn in 0..27 { _ = send(order[turn % 3], "refold A\n") }
+    refold_in_turn(order, 27)
     expect receive(order[0]).contains("\n{order.join(" and ")} share the win!\n")
   })
 }
@@ -275,17 +247,9 @@ test "when everyone starts and moves at once, there's one game and no turn is ta
   })
 }
 
-// Starts a game in the den between ann and bob, and returns the line that gets ann her seat back.
-fn start_game_with_key() -> Text {
-  rejoin = sit_down("den", "ann")
-  expect send("bob", "join den bob\nstart\n").contains("The candle is lit")
-  _ = receive("ann")
-  rejoin
-}
-
 test "a player who is cut off gets their seat back, and only with their key" with scenarios {
   with_server(() => {
-    rejoin = start_game_with_key()
+    rejoin = start_game(["ann", "bob"]).rejoin["ann"]
     board = send("ann", "look\n")
     close("ann")
     expect receive("bob") == "ann has lost their connection, and may come back.\n"
@@ -304,31 +268,30 @@ test "a player who is cut off gets their seat back, and only with their key" wit
 
 test "each player who comes back is shown their own view, in turn or out of it" with scenarios {
   with_server(() => {
-    names: List<Text> = ["ann", "bob", "cy"]
-    rejoins = names.map(name => sit_down("den", name))
-    _ = send("ann", "start\n")
-    for i, name in names {
+    game = start_game(["ann", "bob", "cy"])
+    for name in game.order {
       _ = receive(name)
       board = send(name, "look\n")
       close(name)
-      expect send(name, rejoins[i]).cut('\n').1 == "{name} is back.\n{board}"
+      expect send(name, game.rejoin[name]).cut('\n').1 == "{name} is back.\n{board}"
     }
   })
 }
 
 test "a rejoin line works in capitals, key and all" with scenarios {
   with_server(() => {
-    [first, _] = start_game_with_keys(["ann", "bob"]) else panic("two players")
-    board = send(first.name, "look\n")
-    close(first.name)
+    game = start_game(["ann", "bob"])
+    [first, _] = game.order else panic("two players")
+    board = send(first, "look\n")
+    close(first)
     _ = receive("new")
-    expect send("new", first.rejoin.upper_ascii()) == "{first.name} is back.\n{board}"
+    expect send("new", game.rejoin[first].upper_ascii()) == "{first} is back.\n{board}"
   })
 }
 
 test "of several connections that use one key at once, one keeps the seat" with scenarios {
   with_server(() => {
-    rejoin = start_game_with_key()
+    rejoin = start_game(["ann", "bob"]).rejoin["ann"]
     replies = simulate(only: [], () => tasks.map_index(3, i => write_bytes("ann{i}", rejoin, 1s)))
     kept = List.filled_by(3, i => i).filter(i => not replies[i].is_closed())
     expect kept.size == 1 and send("ann{kept[0]}", "look\n").contains("Your hand")
@@ -339,7 +302,7 @@ test "of several connections that use one key at once, one keeps the seat" with 
 
 test "a game is kept for ten minutes after everyone is cut off" with scenarios {
   with_server(() => {
-    rejoin = start_game_with_key()
+    rejoin = start_game(["ann", "bob"]).rejoin["ann"]
     close("ann")
     close("bob")
     wait(9m)
@@ -357,7 +320,7 @@ test "a game is kept for ten minutes after everyone is cut off" with scenarios {
 test "a slow player can be skipped after three minutes, and once only if two ask at once"
     with scenarios {
   with_server(() => {
-    [first, second, third] = start_game("den", ["ann", "bob", "cy"]) else panic("three players")
+    [first, second, third] = start_game(["ann", "bob", "cy"]).order else panic("three players")
     wait(2m)
     _ = send(first, "refold a\n")
     wait(170s)
@@ -372,7 +335,7 @@ test "a slow player can be skipped after three minutes, and once only if two ask
 
 test "a player who has been away for three minutes can be skipped in every round" with scenarios {
   with_server(() => {
-    [first, second] = start_game("den", ["ann", "bob"]) else panic("two players")
+    [first, second] = start_game(["ann", "bob"]).order else panic("two players")
     close(second)
     expect send(first, "refold a\nskip\n").contains("! Give them time.")
     wait(3m)
@@ -392,7 +355,7 @@ test "the first player gets three minutes, however long the room waited to start
 
 test "dropping the connection doesn't buy a slow player more time" with scenarios {
   with_server(() => {
-    [first, second] = start_game("den", ["ann", "bob"]) else panic("two players")
+    [first, second] = start_game(["ann", "bob"]).order else panic("two players")
     wait(2m)
     close(first)
     wait(1m)
@@ -400,159 +363,141 @@ test "dropping the connection doesn't buy a slow player more time" with scenario
   })
 }
 
-// A player's name, which is also their first connection's, and the line that brings them back.
-data Guest { name: Text, rejoin: Text }
-
-// Starts a game in the den, and returns its players in the order of play.
-fn start_game_with_keys(names: [Text]) -> List<Guest> {
-  guests = names.map(name => Guest { name, rejoin: sit_down("den", name) })
-  order = order_in(send(names[0], "start\n")) else panic("the game didn't start")
-  for name in names { _ = receive(name) }
-  guests.sorted_by(
-    guest => order.find_where(name => name == guest.name) else panic("everyone plays")
-  )
-}
-
 test "the first player back has to wait three minutes before they skip anyone" with scenarios {
   with_server(() => {
-    [first, second] = start_game_with_keys(["ann", "bob"]) else panic("two players")
-    close(first.name)
-    close(second.name)
+    game = start_game(["ann", "bob"])
+    [first, second] = game.order else panic("two players")
+    close(first)
+    close(second)
     wait(4m)
-    expect send(second.name, second.rejoin).contains("{second.name} is back.")
-    expect send(second.name, "skip\n").starts_with("! Give them time.")
+    expect send(second, game.rejoin[second]).contains("{second} is back.")
+    expect send(second, "skip\n").starts_with("! Give them time.")
     wait(170s)
-    expect send(second.name, "skip\n").starts_with("! Give them time.")
+    expect send(second, "skip\n").starts_with("! Give them time.")
     wait(10s)
-    expect send(second.name, "skip\n").starts_with("{first.name}'s turn is skipped.")
-    _ = send(second.name, "refold A\n")
-    expect send(second.name, "skip\n").starts_with("{first.name}'s turn is skipped.")
+    expect send(second, "skip\n").starts_with("{first}'s turn is skipped.")
+    _ = send(second, "refold A\n")
+    expect send(second, "skip\n").starts_with("{first}'s turn is skipped.")
   })
 }
 
 test "a rejoin delays that player's skip even if the drop wasn't noticed, and nobody else's"
     with scenarios {
   with_server(() => {
-    [first, second, third] = start_game_with_keys(["ann", "bob", "cy"]) else panic("three players")
+    game = start_game(["ann", "bob", "cy"])
+    [first, second, third] = game.order else panic("three players")
     wait(4m)
-    expect send("new", second.rejoin).contains("{second.name} is back.")
+    expect send("new", game.rejoin[second]).contains("{second} is back.")
     expect send("new", "skip\n").starts_with("! Give them time.")
-    expect send(third.name, "skip\n").contains("{first.name}'s turn is skipped.")
+    expect send(third, "skip\n").contains("{first}'s turn is skipped.")
   })
 }
 
 test "those who left or were cut off have no seat in the next game" with scenarios {
   with_server(() => {
-    [first, second, third] = start_game("den", ["ann", "bob", "cy"]) else panic("three players")
+    [first, second, third] = start_game(["ann", "bob", "cy"]).order else panic("three players")
     _ = send(third, "leave\n")
-    for turn in 0..23 {
-      _ = send(if turn % 2 == 0 { first } else { second }, "refold a\n")
-    }
-
+    refold_in_turn([first, second], 23)
     close(first)
     expect send(second, "refold a\n").ends_with("Type start to play again.\n")
     expect send(second, "look\n") == "Here: {second}. A game needs 2 to 4.\n"
   })
 }
 
-fn refold_in_turn(players: [Guest], turns: Int) {
-  for turn in 0..turns { _ = send(players[turn % players.size].name, "refold A\n") }
-}
-
 // What a rejoin is told of a game in the den that ann and bob played without a spell.
-fn drawn_result(first: Guest, second: Guest) -> Text {
+fn drawn_result(first: Str, second: Str) -> Text {
   """
     Your game in den has ended.
     -- The candle is out, and the book snaps shut --
-      {first.name}  0
-      {second.name}  0
-    {first.name} and {second.name} share the win!
+      {first}  0
+      {second}  0
+    {first} and {second} share the win!
 
     """
 }
 
 const play_again = "Type join ROOM NAME to play again.\n"
 
-fn is_refused_as_wrong_key(connection: Str, line: Str) -> Bool {
-  _ = receive(connection)
-  reply = write_bytes(connection, line, 1s)
-  reply.bytes() == "! That key doesn't fit a seat there. The game may be over.\n"
-    and reply.is_closed()
-}
-
 // Plays a game in the den to its end, with the first player cut off during the last turn.
-fn end_game_without_first() -> (Guest, Guest) {
-  [first, second] = start_game_with_keys(["ann", "bob"]) else panic("two players")
+fn end_game_without_first() -> Started {
+  game = start_game(["ann", "bob"])
+  [first, second] = game.order else panic("two players")
   refold_in_turn([first, second], 35)
-  close(first.name)
-  expect send(second.name, "refold A\n").contains("inside out.\n\n-- The candle is out")
-  (first, second)
+  close(first)
+  expect send(second, "refold A\n").contains("inside out.\n\n-- The candle is out")
+  game
 }
 
 test "a player who is cut off at the end can ask for the result for ten minutes" with scenarios {
   with_server(() => {
-    (first, second) = end_game_without_first()
-    _ = send(second.name, "quit\n")
+    game = end_game_without_first()
+    [first, second] = game.order else panic("two players")
+    _ = send(second, "quit\n")
     wait(9m)
     _ = receive("new")
-    expect send("new", first.rejoin) == drawn_result(first, second) + play_again
+    expect send("new", game.rejoin[first]) == drawn_result(first, second) + play_again
     expect send("new", "look\n").starts_with("! You aren't in a room.")
-    expect send("new", first.rejoin) == drawn_result(first, second) + play_again
+    expect send("new", game.rejoin[first]) == drawn_result(first, second) + play_again
     wait(2m)
-    expect is_refused_as_wrong_key("new", first.rejoin)
+    expect is_refused_as_wrong_key("new", game.rejoin[first])
   })
 }
 
 test "asking for a result shows nothing of the room's next game, and tells its players nothing"
     with scenarios {
   with_server(() => {
-    (first, second) = end_game_without_first()
+    game = end_game_without_first()
+    [first, second] = game.order else panic("two players")
     expect send("cy", "join den cy\nstart\n").contains("The candle is lit")
-    _ = receive(second.name)
+    _ = receive(second)
     _ = receive("new")
-    expect send("new", first.rejoin) == drawn_result(first, second) + play_again
-    expect receive(second.name) == "" and receive("cy") == ""
+    expect send("new", game.rejoin[first]) == drawn_result(first, second) + play_again
+    expect receive(second) == "" and receive("cy") == ""
   })
 }
 
 test "a player whose drop wasn't noticed gets the result and their seat, until the next game"
     with scenarios {
   with_server(() => {
-    [first, second] = start_game_with_keys(["ann", "bob"]) else panic("two players")
+    game = start_game(["ann", "bob"])
+    [first, second] = game.order else panic("two players")
     refold_in_turn([first, second], 36)
-    for name in [first.name, "new", "newer"] { _ = receive(name) }
-    back = "{first.name} is back.\n"
-    roll_call = "Here: {first.name}, {second.name}. Type start when you're all here.\n"
-    expect send("new", first.rejoin) == drawn_result(first, second) + back + roll_call
-    expect receive(second.name) == back
-    last_words = write_bytes(first.name, "", 1s)
+    for name in [first, "new", "newer"] { _ = receive(name) }
+    back = "{first} is back.\n"
+    roll_call = "Here: {first}, {second}. Type start when you're all here.\n"
+    expect send("new", game.rejoin[first]) == drawn_result(first, second) + back + roll_call
+    expect receive(second) == back
+    last_words = write_bytes(first, "", 1s)
     expect last_words.bytes() == "You have rejoined on another connection.\n"
     expect last_words.is_closed()
 
     _ = send("new", "start\n")
     board = send("new", "look\n")
-    expect board.contains("-- Turn 1 of 36 --") and send("newer", first.rejoin) == back + board
+    expect board.contains("-- Turn 1 of 36 --")
+      and send("newer", game.rejoin[first]) == back + board
   })
 }
 
 test "a result isn't given to a player who had left, or for another room's name" with scenarios {
   with_server(() => {
-    [first, second, third] = start_game_with_keys(["ann", "bob", "cy"]) else panic("three players")
-    _ = send(third.name, "leave\n")
+    game = start_game(["ann", "bob", "cy"])
+    [first, second, third] = game.order else panic("three players")
+    _ = send(third, "leave\n")
     refold_in_turn([first, second], 24)
-    expect is_refused_as_wrong_key("a", third.rejoin)
-    expect is_refused_as_wrong_key("b", first.rejoin.replace(" den ", " attic "))
-    expect send("c", first.rejoin).contains("Your game in den has ended.")
+    expect is_refused_as_wrong_key("a", game.rejoin[third])
+    expect is_refused_as_wrong_key("b", game.rejoin[first].replace(" den ", " attic "))
+    expect send("c", game.rejoin[first]).contains("Your game in den has ended.")
   })
 }
 
 test "a rejoin that races the last move is told the ending once, whichever comes first"
     with scenarios {
   with_server(() => {
-    [first, second] = start_game_with_keys(["ann", "bob"]) else panic("two players")
+    game = start_game(["ann", "bob"])
+    [first, second] = game.order else panic("two players")
     refold_in_turn([first, second], 35)
-    close(first.name)
-    lines: List<(Text, Text)> = [("new", first.rejoin), (second.name, "refold A\n")]
+    close(first)
+    lines: List<(Text, Text)> = [("new", game.rejoin[first]), (second, "refold A\n")]
     replies = simulate(only: [], () => tasks.map(lines, ((name, line)) => send(name, line)))
     expect (replies[0] + receive("new")).count("share the win!") == 1
   })
@@ -561,21 +506,6 @@ test "a rejoin that races the last move is told the ending once, whichever comes
 // ## Computer players
 
 const under_way = "! A game is already under way in that room.\n"
-
-// Starts game after game in the den, with ann and the computers that she seats, until the order of
-// play is the one that's wanted. Returns her, and what she was told of that start.
-fn start_with_computers(lines: Str, order: Str) -> (Guest, Text) {
-  loop {
-    rejoin = sit_down("den", "ann")
-    _ = send("ann", lines)
-    told = send("ann", "start\n")
-    if told.contains("The order of play is {order}.") {
-      return (Guest { name: "ann", rejoin }, told)
-    }
-
-    _ = send("ann", "leave\n")
-  }
-}
 
 // Answers every turn with a refold, and returns all that was told, up to the end of the game.
 fn refold_to_the_end(name: Str, take told: Text) -> Text {
@@ -588,8 +518,8 @@ test "one person can play a computer, whoever is first, and then again" with sce
   order = each("ann, rex", "rex, ann")
   level = each("easy", "hard")
   with_server(() => {
-    (_, opening) = start_with_computers("bot rex {level}\n", order)
-    told = refold_to_the_end("ann", opening)
+    game = start_game(["ann"], computers: ["rex {level}"], order: order)
+    told = refold_to_the_end("ann", game.opening)
     expect told.count("Waiting for") == (if order == "ann, rex" { 0 } else { 1 })
     expect not told.contains("skipped") and not told.contains("({level})")
 
@@ -611,7 +541,7 @@ test "one person can play a computer, whoever is first, and then again" with sce
 
 test "a computer that's first moves at once, under the first board" with scenarios {
   with_server(() => {
-    (_, told) = start_with_computers("bot rex easy\nbot sid hard\n", "rex, sid, ann")
+    told = start_game(["ann"], computers: ["rex easy", "sid hard"], order: "rex, sid, ann").opening
     (first_board, rest) = told.cut_text("Waiting for rex.\n")
     expect first_board.contains("-- Turn 1 of 36 --")
     expect rest is some(moves) and moves.starts_with("rex ") and moves.contains("\nsid ")
@@ -680,7 +610,7 @@ test "of people and computers who are seated at once, four get a seat" with scen
 test "the room goes with its computers when no person has a seat" with scenarios {
   with_server(() => {
     alone = "\nbob sits down. Here: bob. A game needs 2 to 4.\n"
-    _ = start_with_computers("bot rex easy\nbot sid hard\n", "rex, ann, sid")
+    _ = start_game(["ann"], computers: ["rex easy", "sid hard"], order: "rex, ann, sid")
     expect send("ann", "leave\n") == "You have left den.\n"
     expect send("bob", "join den bob\n").ends_with(alone)
 
@@ -693,26 +623,25 @@ test "the room goes with its computers when no person has a seat" with scenarios
 test "a game against a computer is kept for ten minutes after its person is cut off"
     with scenarios {
   with_server(() => {
-    (ann, _) = start_with_computers("bot rex easy\n", "rex, ann")
+    rejoin = start_game(["ann"], computers: ["rex easy"], order: "rex, ann").rejoin["ann"]
     board = send("ann", "look\n")
     close("ann")
     wait(9m)
-    expect send("ann", ann.rejoin).ends_with("ann is back.\n{board}")
+    expect send("ann", rejoin).ends_with("ann is back.\n{board}")
     close("ann")
     wait(11m)
-    expect is_refused_as_wrong_key("ann", ann.rejoin)
+    expect is_refused_as_wrong_key("ann", rejoin)
     expect send("bob", "join den bob\n").contains("Here: bob. ")
   })
 }
 
 test "a computer can stand in for a player who has left, until that game ends" with scenarios {
   with_server(() => {
-    guests = start_game_with_keys(["ann", "bob", "cy"])
-    cy = guests.first_where(guest => guest.name == "cy") else panic("cy plays")
+    rejoin = start_game(["ann", "bob", "cy"]).rejoin["cy"]
     close("cy")
     _ = receive("ann")
     for name in ["cy", "bob", "ann", "di"] { expect send("ann", "bot {name} hard\n") == under_way }
-    _ = send("cy", cy.rejoin + "leave\n")
+    _ = send("cy", rejoin + "leave\n")
     for name in ["ann", "bob"] { _ = receive(name) }
 
     board = send("ann", "look\n")
@@ -720,7 +649,7 @@ test "a computer can stand in for a player who has left, until that game ends" w
     expect send("ann", "bot cy hard\n") == news and receive("bob") == news and receive("cy") == ""
     expect send("ann", "look\n") == board
     expect send("bob", "bot cy easy\n") == under_way
-    expect is_refused_as_wrong_key("during", cy.rejoin)
+    expect is_refused_as_wrong_key("during", rejoin)
 
     var told = ""
     for _ in 0..12 {
@@ -731,7 +660,7 @@ test "a computer can stand in for a player who has left, until that game ends" w
     told += send("ann", "refold A\n")
     expect told.contains("\ncy ") and not told.contains("skipped") and not told.contains("for cy")
     expect told.contains("Type start to play again.")
-    expect is_refused_as_wrong_key("after", cy.rejoin)
+    expect is_refused_as_wrong_key("after", rejoin)
     expect between(send("ann", "look\n"), "Here: ", ".") is "ann, bob" | "bob, ann"
     expect send("cy", "join den cy\n").contains("cy sits down.")
   })
@@ -740,7 +669,7 @@ test "a computer can stand in for a player who has left, until that game ends" w
 test "a stand-in restarts nobody's three minutes, and only one comes if two ask at once"
     with scenarios {
   with_server(() => {
-    [first, second, third] = start_game("den", ["ann", "bob", "cy"]) else panic("three players")
+    [first, second, third] = start_game(["ann", "bob", "cy"]).order else panic("three players")
     _ = send(second, "leave\n")
     wait(3m)
     replies =
@@ -753,7 +682,7 @@ test "a stand-in restarts nobody's three minutes, and only one comes if two ask 
 
 test "a stand-in isn't company" with scenarios {
   with_server(() => {
-    _ = start_game("den", ["ann", "bob"])
+    _ = start_game(["ann", "bob"])
     _ = send("bob", "leave\n")
     expect send("ann", "bot bob easy\nleave\n").ends_with("for bob.\nYou have left den.\n")
     expect send("bob", "join den bob\n").contains("Here: bob. ")
@@ -868,12 +797,12 @@ test "a client that never sends anything is warned too" with scenarios {
 test "a player who is silent during a game is warned, and can rejoin after the hang-up"
     with scenarios {
   with_server(() => {
-    (ann, _) = start_with_computers("bot rex easy\n", "rex, ann")
+    rejoin = start_game(["ann"], computers: ["rex easy"], order: "rex, ann").rejoin["ann"]
     board = send("ann", "look\n")
     start = Clock.monotonic()
     expect listen("ann", start, 31m) == [(25m, warning), (30m, too_silent), (30m, hung_up)]
     wait(1m)
-    expect send("new", ann.rejoin).ends_with("ann is back.\n{board}")
+    expect send("new", rejoin).ends_with("ann is back.\n{board}")
   })
 }
 
