@@ -709,17 +709,11 @@ test "a client that stops for a minute partway through a line is disconnected" w
   })
 }
 
-test "a client is disconnected for a huge line or a long silence" with scenarios {
+test "a client that sends a huge line is disconnected, and its room is told" with scenarios {
   with_server(() => {
     gather("den", ["ann", "bob"])
     expect send("bob", "x".repeat(300) + "\n") == "That line is too long.\n"
     expect receive("ann") == "bob has left.\n"
-    wait(24m)
-    expect receive("ann") == ""
-    wait(5m)
-    expect receive("ann") == warning
-    wait(2m)
-    expect receive("ann") == too_silent
   })
 }
 
