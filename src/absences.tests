@@ -1,14 +1,14 @@
 // People come and go at one room over many short games. A plain model, written from NOTES.md, keeps
 // track of each key that was ever given out, and says what every rejoin and skip should be told.
 import random
-import shared_state { Tx }
 import tasks
 import ./command { Name }
 import ./game { Game }
-import ./lobby { Lobby, empty_lobby, enter_line, game_of_room, set_game_of_room }
+import ./lobby { Lobby, empty_lobby, game_of_room, set_game_of_room }
 import ./paper { random_move }
 import ./room { ClientId }
 import ./screen
+import ./testing/guests { cut_off, reply_with_rollback, type_with_rollback }
 import ./testing/wording { key_in, order_in }
 
 type Standing = connected(ClientId) | cut_off(since: MonotonicTime) | seatless
@@ -33,22 +33,17 @@ type Model {
   last_departure: MonotonicTime,
 }
 
-fn Model.reply_to(edit self, client: ClientId, line: Str) -> Text {
-  enter_line(edit @lobby, client, line)
-  @lobby.take_output(client).text
-}
-
 fn Model.join(edit self) {
   client = @lobby.connect()
   name = Name.of("p{@holders.size}") else panic("that's a name")
-  if key_in(@reply_to(client, "join den {name}")) is some(key) {
+  if key_in(reply_with_rollback(edit @lobby, client, "join den {name}")) is some(key) {
     @holders.push(Holder { name, key, standing: :connected(client) })
   }
 }
 
 // Puts the new game forward to its last few turns, so that games often end, and with other scores.
 fn Model.start(edit self, client: ClientId, edit rng: random.Rng) {
-  order = order_in(@reply_to(client, "start")) else return
+  order = order_in(reply_with_rollback(edit @lobby, client, "start")) else return
   @order =
     order.map(name => @holders.find_where(holder => holder.name == name) else panic("{name}"))
   var game = game_of_room(@lobby, "den") else panic("a game has started")
@@ -91,20 +86,19 @@ fn Model.end_game(edit self, ending: Str) {
 
 fn Model.move(edit self) {
   :connected(client) = @holders[@mover() else return].standing else return
-  expect @reply_to(client, "refold a").contains("refolds sheet A")
+  expect reply_with_rollback(edit @lobby, client, "refold a").contains("refolds sheet A")
   @end_turn()
 }
 
 fn Model.leave(edit self, who: Int, client: ClientId) {
-  _ = @reply_to(client, "leave")
+  _ = reply_with_rollback(edit @lobby, client, "leave")
   @holders[who].standing = :seatless
   @last_departure = Clock.monotonic()
   if @mover() == who { @end_turn() }
 }
 
 fn Model.lose_connection(edit self, who: Int, client: ClientId) {
-  var tx = Tx.for_test()
-  @lobby.disconnect(edit tx, client)
+  cut_off(edit @lobby, client)
   @holders[who].standing = if @game is none { :seatless } else { :cut_off(Clock.monotonic()) }
   @last_departure = Clock.monotonic()
 }
@@ -125,7 +119,7 @@ fn Model.skip(edit self, who: Int, client: ClientId) {
   is_slow =
     now - @turn_began >= 3m or (@holders[mover].standing is :cut_off(since) and now - since >= 3m)
   is_just_back = @holders[who].rejoined_at is some(then) and now - then < 3m
-  reply = @reply_to(client, "skip")
+  reply = reply_with_rollback(edit @lobby, client, "skip")
   if is_slow and not is_just_back {
     expect reply.starts_with("{@holders[mover].name}'s turn is skipped.")
     @end_turn()
@@ -144,17 +138,17 @@ fn Model.rejoin(edit self, who: Int, room: Str) {
   }
 
   client = @lobby.connect()
-  enter_line(edit @lobby, client, "rejoin {room} {holder.key}")
+  type_with_rollback(edit @lobby, client, "rejoin {room} {holder.key}")
   reply = @lobby.take_output(client)
   news: Text = if has_seat { "{holder.name} is back.\n" } else { "" }
   if has_seat {
-    view = @reply_to(client, "look")
+    view = reply_with_rollback(edit @lobby, client, "look")
     expect reply.text == (if @game is none { result + news + view } else { news + view })
     @holders[who].standing = :connected(client)
     @holders[who].rejoined_at = Clock.monotonic()
   } else if result != "" {
     expect reply.text == "{result}Type join ROOM NAME to play again.\n"
-    expect @reply_to(client, "look").starts_with("! You aren't in a room.")
+    expect reply_with_rollback(edit @lobby, client, "look").starts_with("! You aren't in a room.")
   } else {
     expect reply.text == "! That key doesn't fit a seat there. The game may be over.\n"
   }

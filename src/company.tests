@@ -1,14 +1,14 @@
 // People and computers come and go at one room. A plain model, written from NOTES.md, plays its own
 // copy of each game, and says exactly what every connection is sent at each step.
 import random
-import shared_state { Tx }
 import ./command { Name }
 import ./computer { Level }
 import ./game { Game, Move }
-import ./lobby { Lobby, empty_lobby, enter_line }
+import ./lobby { Lobby, empty_lobby }
 import ./magic { PlayerCount }
 import ./room { ClientId }
 import ./screen
+import ./testing/guests { cut_off, type_with_rollback }
 import ./testing/wording { key_in, move_words }
 
 const names: List<Name> = ["ann", "bob", "cy", "di", "eve"]
@@ -27,7 +27,7 @@ type Model {
 
 fn Model.enter(edit self, client: ClientId, line: Str) {
   earlier = Random.bytes.calls.size
-  enter_line(edit @lobby, client, line)
+  type_with_rollback(edit @lobby, client, line)
   draws = Random.bytes.calls[earlier..].filter_map(call => call.result)
   @seeds = draws.filter(bytes => bytes.size == 8).filter_map(bytes => bytes.be64(0))
 }
@@ -168,8 +168,7 @@ fn Model.leave(edit self, seat: Int, client: ClientId) {
 }
 
 fn Model.lose_connection(edit self, seat: Int, client: ClientId) {
-  var tx = Tx.for_test()
-  @lobby.disconnect(edit tx, client)
+  cut_off(edit @lobby, client)
   @sitters[seat].chair = :cut_off
   @tell_all("{@sitters[seat].name} has lost their connection, and may come back.\n")
 }

@@ -2,27 +2,25 @@
 // and coming back. All that each connection is sent is checked after every step. Who sits where and
 // which pages have been opened are taken from what the players are told, and not from the room.
 import random
-import shared_state { Tx }
 import tasks
 import ./command { Name }
 import ./game { Game, Move, rewritten }
-import ./lobby { Lobby, empty_lobby, enter_line, game_of_room, set_game_of_room }
+import ./lobby { Lobby, empty_lobby, game_of_room, set_game_of_room }
 import ./magic { PlayerCount }
 import ./page { PageId }
 import ./paper { random_move }
-import ./room { ClientId }
 import ./screen
+import ./testing/guests { Guest, cut_off, type_with_rollback }
 import ./testing/wording { key_in, move_words, order_in }
 
 const names: List<Name> = ["ann", "bob", "cy", "di", "eve"]
-
-data Guest { name: Name, client: ClientId, key: Text = "", is_seated: Bool = false }
 
 type Step = say(Text) | play(Move) | try_out(Move) | lose_connection | rejoin
 
 type Evening {
   lobby: Lobby,
   guests: List<Guest>,
+  seated: Set<Name> = Set(),
   order: List<Name> = [],  // the order of play
   opened: Set<PageId> = Set(),
 }
@@ -39,20 +37,19 @@ fn Evening.game(self) -> Game? { game_of_room(@lobby, "den") }
 // still be open.
 fn Evening.take_step(edit self, who: Int, step: Step) -> List<Text> {
   Guest { client, key, .. } = @guests[who]
-  var tx = Tx.for_test()
   match step {
-    :say(line) => enter_line(edit @lobby, client, line)
-    :play(move) => enter_line(edit @lobby, client, move_words(move))
-    :try_out(move) => enter_line(edit @lobby, client, "try {move_words(move)}")
+    :say(line) => type_with_rollback(edit @lobby, client, line)
+    :play(move) => type_with_rollback(edit @lobby, client, move_words(move))
+    :try_out(move) => type_with_rollback(edit @lobby, client, "try {move_words(move)}")
     :lose_connection => {
-      @lobby.disconnect(edit tx, client)
+      cut_off(edit @lobby, client)
       @guests[who].client = @lobby.connect()
     }
     :rejoin => {
       @guests[who].client = @lobby.connect()
-      enter_line(edit @lobby, @guests[who].client, "rejoin den {key}")
+      type_with_rollback(edit @lobby, @guests[who].client, "rejoin den {key}")
       expect @lobby.take_output(client).text is "" | "You have rejoined on another connection.\n"
-      @lobby.disconnect(edit tx, client)
+      cut_off(edit @lobby, client)
     }
   }
 
@@ -70,7 +67,10 @@ fn Evening.check_step(edit self, who: Int, step: Step, edit rng: random.Rng) {
   for viewer, guest in @guests {
     text = sent[viewer]
     expect @guests.all(other => other == guest or other.key == "" or not text.contains(other.key))
-    if viewer != who and (not guest.is_seated or sent[who].starts_with("! ")) { expect text == "" }
+    if viewer != who and (not @seated.has(guest.name) or sent[who].starts_with("! ")) {
+      expect text == ""
+    }
+
     if text == "" { continue }
 
     @check_view(guest, text, if viewer == who { step } else { none })
@@ -92,14 +92,17 @@ fn Evening.check_step(edit self, who: Int, step: Step, edit rng: random.Rng) {
 
 // Follows the room from what the guest who took a step was told.
 fn Evening.take_notes(edit self, before: Evening, who: Int, step: Step, reply: Str) {
-  edit guest = @guests[who]
+  name = names[who]
   if key_in(reply) is some(key) {
-    guest.key = key
-    guest.is_seated = true
+    @guests[who].key = key
+    @seated.add(name)
   }
 
-  if step is :rejoin { guest.is_seated = reply.starts_with("{guest.name} is back.") }
-  if step is :lose_connection or reply.starts_with("You have left") { guest.is_seated = false }
+  if step is :rejoin | :lose_connection or reply.starts_with("You have left") {
+    @seated.swap_remove(name)
+  }
+
+  if step is :rejoin and reply.starts_with("{name} is back.") { @seated.add(name) }
   if order_in(reply) is some(order) {
     @order = order
     @opened = Set()
@@ -114,7 +117,7 @@ fn Evening.take_notes(edit self, before: Evening, who: Int, step: Step, reply: S
 // A move that the game allows is accepted, and everyone at the table is told of it and of any win.
 fn Evening.check_report(self, before: Evening, who: Int, move: Move, sent: [Text]) {
   var game = before.game() else return
-  if not @guests[who].is_seated {
+  if not @seated.has(names[who]) {
     expect sent[who].starts_with("! ")
     return
   }
@@ -126,7 +129,7 @@ fn Evening.check_report(self, before: Evening, who: Int, move: Move, sent: [Text
   }
 
   for viewer, guest in @guests {
-    if not guest.is_seated { continue }
+    if not @seated.has(guest.name) { continue }
     expect sent[viewer].starts_with(screen.narration(event, @order, seat))
     expect sent[viewer].contains(screen.ending(game.fortunes, @order)) == (@game() is none)
   }
@@ -190,7 +193,7 @@ fn Evening.random_step(self, game: Game, edit rng: random.Rng) -> (Int, Step) {
     else => rng.below(names.size)
   }
 
-  if not @guests[who].is_seated and rng.below(2) == 0 { return (who, :rejoin) }
+  if not @seated.has(names[who]) and rng.below(2) == 0 { return (who, :rejoin) }
   step: Step = match rng.below(200) {
     0 => :say("leave")
     1..=10 => :lose_connection
@@ -240,5 +243,5 @@ test "joining a room whose deserted game has expired gives away nothing of that 
   for who in 0..2 { evening.check_step(who, :lose_connection, edit rng) }
   _ = tasks.sleep(10m)
   evening.check_step(1, :say("join den bob"), edit rng)
-  expect evening.game() is none and evening.guests[1].is_seated
+  expect evening.game() is none and evening.seated.has("bob")
 }

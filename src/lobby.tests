@@ -1,22 +1,8 @@
 import random
 import ./game { Game }
 import ./room { game_in, set_game }
+import ./testing/guests { Guest, cut_off, reply_without_rollback, start_game, type_with_rollback }
 import ./testing/wording { rejoin_line_in }
-
-fn Lobby.type_line(edit self, edit tx: Tx, client: ClientId, line: Str) {
-  @run(edit tx, client, command.parse(line))
-}
-
-// Runs a line as a connection does: on a draft, which is thrown away if the line is refused.
-pub fn enter_line(edit lobby: Lobby, client: ClientId, line: Str) {
-  var draft = copy lobby, tx = Tx.for_test()
-  draft.type_line(edit tx, client, line) catch refusal {
-    lobby.refuse(edit tx, client, refusal)
-    return
-  }
-
-  lobby = draft
-}
 
 pub fn empty_lobby() -> Lobby { Lobby {} }
 
@@ -28,62 +14,36 @@ pub fn set_game_of_room(edit lobby: Lobby, room_name: Name, take game: Game) {
   set_game(edit lobby.rooms.at_to_edit(room_name), game)
 }
 
+// ## Deserted games
+
+const pair: List<Name> = ["p0", "p1"]
+
 test "of games that lasted equally long, the first deserted makes way when there are too many" {
-  var lobby = Lobby {}, tx = Tx.for_test()
+  var lobby = Lobby {}
   for i in 0..=1000 {
-    clients = [lobby.connect(), lobby.connect()]
-    for seat, client in clients { lobby.type_line(edit tx, client, "join r{i} p{seat}") }
-    lobby.type_line(edit tx, clients[0], "start")
-    for client in clients { lobby.disconnect(edit tx, client) }
+    for guest in start_game(edit lobby, "r{i}", pair) { cut_off(edit lobby, guest.client) }
   }
 
   expect lobby.rooms.size() == 1000 and lobby.clients.is_empty()
   expect not lobby.rooms.has("r0") and lobby.rooms.has("r1")
 }
 
-// A player's connection, and the line that gets them their seat back.
-data Guest { client: ClientId, rejoin: Text }
-
-fn Lobby.reply_to(edit self, client: ClientId, line: Str) -> Text {
-  var tx = Tx.for_test()
-  _ = @take_output(client)
-  @type_line(edit tx, client, line) catch refusal { @refuse(edit tx, client, refusal) }
-  @take_output(client).text
-}
-
-fn Lobby.seat_two(edit self, room_name: Str, names: [Text] = ["p0", "p1"]) -> List<Guest> {
-  names.map(name => {
-    client = @connect()
-    reply = @reply_to(client, "join {room_name} {name}")
-    Guest { client, rejoin: rejoin_line_in(reply) else panic("{room_name} is taken") }
-  })
-}
-
-fn Lobby.start_game(edit self, room_name: Str) -> List<Guest> {
-  guests = @seat_two(room_name)
-  expect @reply_to(guests[0].client, "start").contains("The candle is lit")
-  guests
-}
-
-fn Lobby.cut_off(edit self, guests: [Guest]) {
-  var tx = Tx.for_test()
-  for guest in guests { @disconnect(edit tx, guest.client) }
-}
-
 test "a stranger's 1,000 deserted games don't push out one that has been played for a minute" {
   var lobby = Lobby {}
-  den = lobby.start_game("den")
+  den = start_game(edit lobby, "den", pair)
   _ = tasks.sleep(1m)
-  boards = den.map(guest => lobby.reply_to(guest.client, "look"))
-  lobby.cut_off(den)
+  boards = den.map(guest => reply_without_rollback(edit lobby, guest.client, "look"))
+  for guest in den { cut_off(edit lobby, guest.client) }
   for i in 0..1000 {
-    guests = lobby.start_game("r{i}")
+    guests = start_game(edit lobby, "r{i}", pair)
     _ = tasks.sleep(100ms)
-    lobby.cut_off(guests)
+    for guest in guests { cut_off(edit lobby, guest.client) }
   }
 
   for seat, guest in den {
-    expect lobby.reply_to(lobby.connect(), guest.rejoin) == "p{seat} is back.\n{boards[seat]}"
+    client = lobby.connect()
+    expect reply_without_rollback(edit lobby, client, "rejoin den {guest.key}")
+      == "{guest.name} is back.\n{boards[seat]}"
   }
 
   expect lobby.rooms.count((name, _) => name != "den") == 999
@@ -111,14 +71,14 @@ fn drop_those_due(edit deserted: List<Tracked>) {
 }
 
 // The room's earlier game, and its wait for this one, mustn't count as time under way.
-fn Lobby.start_second_game(edit self, room_name: Str) -> List<Guest> {
-  guests = @start_game(room_name)
-  for _ in 0..36 {
-    for guest in guests { _ = @reply_to(guest.client, "refold a") }
+fn start_second_game(edit lobby: Lobby, room_name: Str) -> List<Guest> {
+  guests = start_game(edit lobby, room_name, pair, order: "p0, p1")
+  for turn in 0..36 {
+    _ = reply_without_rollback(edit lobby, guests[turn % 2].client, "refold a")
   }
 
   _ = tasks.sleep(5s)
-  expect @reply_to(guests[0].client, "start").contains("The candle is lit")
+  expect reply_without_rollback(edit lobby, guests[0].client, "start").contains("The candle is lit")
   guests
 }
 
@@ -132,23 +92,25 @@ test "whatever their history, the deserted games that are kept are those that th
       0..=6 => {
         room_name = Name.of("r{step}") else panic("that's a name")
         guests = if rng.below(50) == 0 {
-          lobby.start_second_game(room_name)
+          start_second_game(edit lobby, room_name)
         } else {
-          lobby.start_game(room_name)
+          start_game(edit lobby, room_name, pair)
         }
 
         playing.push(Tracked { room_name, guests, started_at: Clock.monotonic() })
       }
       7..=15 if not playing.is_empty() => {
         game = playing.remove(rng.below(playing.size))
-        lobby.cut_off(game.guests[..1])
+        cut_off(edit lobby, game.guests[0].client)
 
         // The last player to be connected may desert the game by leaving it.
         if rng.below(4) == 0 {
-          for guest in game.guests[1..] { _ = lobby.reply_to(guest.client, "leave") }
+          for guest in game.guests[1..] {
+            _ = reply_without_rollback(edit lobby, guest.client, "leave")
+          }
         }
 
-        lobby.cut_off(game.guests[1..])
+        for guest in game.guests[1..] { cut_off(edit lobby, guest.client) }
         deserted.push(Tracked { ..game, lasted: Clock.monotonic() - game.started_at })
         drop_those_due(edit deserted)
         expect lobby.deserted.keys() == deserted.map(kept => kept.room_name)
@@ -160,7 +122,8 @@ test "whatever their history, the deserted games that are kept are those that th
         if deserted.is_empty() { continue }
         game = deserted.remove(rng.below(deserted.size))
         guest = Guest { ..game.guests[0], client: lobby.connect() }
-        expect lobby.reply_to(guest.client, guest.rejoin).starts_with("p0 is back.")
+        line = "rejoin {game.room_name} {guest.key}"
+        expect reply_without_rollback(edit lobby, guest.client, line).starts_with("p0 is back.")
         playing.push(Tracked { ..game, guests: [guest] })
       }
       else => _ = tasks.sleep(if step < 5000 { 100ms * rng.below(3) } else { 3s * rng.below(4) })
@@ -171,55 +134,54 @@ test "whatever their history, the deserted games that are kept are those that th
   expect steps_at_limit > 500 and deserted.size < 1000
 }
 
-// Ann, bob and rex play in that order, and it's turn 35. Returns ann and bob.
-fn Lobby.reach_bobs_last_turn(edit self) -> List<Guest> {
-  loop {
-    guests = @seat_two("den", names: ["ann", "bob"])
-    _ = @reply_to(guests[0].client, "bot rex easy")
-    if @reply_to(guests[0].client, "start").contains("The order of play is ann, bob, rex.") {
-      var game = game_of_room(self, "den") else panic("a game has started")
-      for turn in 0..34 { _ = game.play(turn % 3, :refold('A')) }
-      set_game_of_room(edit self, "den", game)
-      return guests
-    }
+// ## Computers in a game that its people have left
 
-    for guest in guests { _ = @reply_to(guest.client, "leave") }
-  }
+// Ann, bob and rex play in that order, and it's turn 35. Returns ann and bob.
+fn reach_bobs_last_turn(edit lobby: Lobby) -> List<Guest> {
+  guests = start_game(edit lobby, "den", ["ann", "bob"], ["rex easy"], order: "ann, bob, rex")
+  var game = game_of_room(lobby, "den") else panic("a game has started")
+  for turn in 0..34 { _ = game.play(turn % 3, :refold('A')) }
+  set_game_of_room(edit lobby, "den", game)
+  guests
 }
 
 test "a computer takes its turn in a deserted game, and whoever was cut off gets the result" {
   var lobby = Lobby {}
-  [ann, bob] = lobby.reach_bobs_last_turn() else panic("two people")
-  lobby.cut_off([ann])
+  [ann, bob] = reach_bobs_last_turn(edit lobby) else panic("two people")
+  cut_off(edit lobby, ann.client)
   choices = Random.bytes.calls.size
-  expect lobby.reply_to(bob.client, "leave") == "You have left den.\n"
+  expect reply_without_rollback(edit lobby, bob.client, "leave") == "You have left den.\n"
   expect Random.bytes.calls.size == choices + 1  // the seed for rex's move
   expect lobby.rooms.is_empty() and lobby.deserted_at.is_empty()
 
   client = lobby.connect()
-  reply = lobby.reply_to(client, ann.rejoin)
+  reply = reply_without_rollback(edit lobby, client, "rejoin den {ann.key}")
   expect reply.starts_with("Your game in den has ended.\n-- The candle is out")
   expect reply.ends_with("!\nType join ROOM NAME to play again.\n")
-  expect lobby.reply_to(client, "join den ann").contains("Here: ann. ")
+  expect reply_without_rollback(edit lobby, client, "join den ann").contains("Here: ann. ")
 }
 
 test "a computer doesn't play on once every person has left" {
   var lobby = Lobby {}
-  guests = lobby.reach_bobs_last_turn()
+  guests = reach_bobs_last_turn(edit lobby)
   choices = Random.bytes.calls.size
-  for guest in guests { _ = lobby.reply_to(guest.client, "leave") }
+  for guest in guests {
+    _ = reply_without_rollback(edit lobby, guest.client, "leave")
+  }
+
   expect Random.bytes.calls.size == choices and lobby.rooms.is_empty()
 }
 
+// ## Clients
+
 test "a client that stops reading is dropped, without holding up the room" {
-  var lobby = Lobby {}, tx = Tx.for_test()
+  var lobby = Lobby {}
   slow = lobby.connect()
   busy = lobby.connect()
-  lobby.type_line(edit tx, slow, "join den slow")
+  type_with_rollback(edit lobby, slow, "join den slow")
   for _ in 0..1000 {
-    lobby.type_line(edit tx, busy, "join den busy")
-    lobby.type_line(edit tx, busy, "leave")
-    expect lobby.take_output(busy).text.ends_with("You have left den.\n")
+    _ = reply_without_rollback(edit lobby, busy, "join den busy")
+    expect reply_without_rollback(edit lobby, busy, "leave") == "You have left den.\n"
   }
 
   outbox = lobby.take_output(slow)
@@ -230,8 +192,8 @@ test "a client that stops reading is dropped, without holding up the room" {
 test "a line that arrives after the server has decided to hang up does nothing" {
   var lobby = Lobby {}
   client = lobby.connect()
-  enter_line(edit lobby, client, "rejoin den 1234")
-  enter_line(edit lobby, client, "join den eve")
+  type_with_rollback(edit lobby, client, "rejoin den 1234")
+  type_with_rollback(edit lobby, client, "join den eve")
   expect lobby.rooms.is_empty()
 }
 
@@ -241,7 +203,7 @@ test "no mix of commands leaves a client, a seat or a room stranded" (seed: u32)
     "start", "start", "look", "skip", "leave", "quit", "try refold b", "refold a", "insert e 2",
     "bot rex easy", "bot p0 hard", "bot p1 easy", "dismiss rex",
   ]
-  var lobby = Lobby {}, tx = Tx.for_test(), rng = random.new(seed)
+  var lobby = Lobby {}, rng = random.new(seed)
   var clients = List.filled_by(4, _ => lobby.connect())
   var rejoins: List<Text> = ["", "", "", ""]
   for _ in 0..300 {
@@ -254,12 +216,12 @@ test "no mix of commands leaves a client, a seat or a room stranded" (seed: u32)
       else => "cast {rng.below(6)}"
     }
 
-    enter_line(edit lobby, clients[who], line)
+    type_with_rollback(edit lobby, clients[who], line)
     for person, edit client in clients {
       outbox = lobby.take_output(client)
       if rejoin_line_in(outbox.text) is some(rejoin) { rejoins[person] = rejoin }
       if outbox.is_last or rng.below(100) == 0 {
-        lobby.disconnect(edit tx, client)
+        cut_off(edit lobby, client)
         client = lobby.connect()
       }
     }
@@ -271,7 +233,7 @@ test "no mix of commands leaves a client, a seat or a room stranded" (seed: u32)
     }
   }
 
-  for client in clients { lobby.disconnect(edit tx, client) }
+  for client in clients { cut_off(edit lobby, client) }
   _ = tasks.sleep(deserted_room_lifetime)
   lobby.clear_deserted_rooms()
   expect lobby.clients.is_empty() and lobby.rooms.is_empty() and lobby.deserted_at.is_empty()

@@ -3,12 +3,13 @@ import random
 import ./book { Book, Spell }
 import ./command { Name }
 import ./game { Game, lookalike, random_positions, with_book, with_turn }
-import ./lobby { Lobby, empty_lobby, enter_line, set_game_of_room }
+import ./lobby { Lobby, empty_lobby, set_game_of_room }
 import ./magic { Fortunes, PlayerCount }
 import ./page { Effect, Seat, Target }
 import ./room { ClientId }
 import ./screen
 import ./sheet { Sheet }
+import ./testing/guests { start_game, type_with_rollback }
 import ./treasury { Treasure, Treasury, holding, with_top }
 
 const names: List<Name> = ["ann", "bob", "cy", "di"]
@@ -20,22 +21,15 @@ type Den { lobby: Lobby, clients: List<ClientId> }
 
 fn Den.new(game: Game) -> Den {
   players = names[..game.fortunes.players]
-  loop {
-    var lobby = empty_lobby()
-    clients = players.map(_ => lobby.connect())
-    for seat, name in players { enter_line(edit lobby, clients[seat], "join den {name}") }
-    enter_line(edit lobby, clients[0], "start")
-    told = clients.map(client => lobby.take_output(client).text)
-    if told[0].contains("The order of play is {players.join(", ")}.") {
-      set_game_of_room(edit lobby, "den", game)
-      return Den { lobby, clients }
-    }
-  }
+  var lobby = empty_lobby()
+  guests = start_game(edit lobby, "den", players, order: players.join(", "))
+  set_game_of_room(edit lobby, "den", game)
+  Den { lobby, clients: guests.map(guest => guest.client) }
 }
 
 // Returns what each seat is sent.
 fn Den.enter(edit self, seat: Seat, line: Str) -> List<Text> {
-  enter_line(edit @lobby, @clients[seat], line)
+  type_with_rollback(edit @lobby, @clients[seat], line)
   @clients.map(client => @lobby.take_output(client).text)
 }
 
