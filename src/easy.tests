@@ -1,6 +1,7 @@
-import ./game { accepted_moves, random_positions, staged }
+import ./game { accepted_moves, random_positions }
 import ./magic { Fortunes, PlayerCount }
 import ./page { Effect, Target }
+import ./testing/layouts { book_of, lay_out }
 import ./treasury { Treasure, holding, with_top }
 
 fn times_chosen(game: Game, tries: Int) -> Map<Move, Int> {
@@ -22,7 +23,7 @@ test "it makes the sure cast that raises its lead most, at the lowest opening of
     (:caster, :gift),
   ]
 
-  game = staged(fortunes, spells, opened: [1, 3, 4, 6])
+  game = lay_out(book_of([1, 1, 1, 1], spells, opened: [1, 3, 4, 6]), fortunes)
   expect [1, 2, 3, 4, 6].map(number => sure_rise(game, :cast(number))) == [3, none, 5, 10, 10]
   expect times_chosen(game, 20).keys() == [:cast(4)]
 }
@@ -30,14 +31,16 @@ test "it makes the sure cast that raises its lead most, at the lowest opening of
 test "it passes over a better spell on pages that it doesn't know" {
   fortunes = Fortunes(2, holding([[:ladder], [:pearl, :spoon]]))
   spells: List<(Target, Effect)> = [(:next, :fumble), (:next, :plunder), (:next, :filch)]
-  expect times_chosen(staged(fortunes, spells, opened: [1, 3]), 20).keys() == [:cast(3)]
-  expect times_chosen(staged(fortunes, spells, opened: [1, 2, 3]), 20).keys() == [:cast(2)]
+  hidden = lay_out(book_of([1, 1], spells, opened: [1, 3]), fortunes)
+  shown = lay_out(book_of([1, 1], spells, opened: [1, 2, 3]), fortunes)
+  expect times_chosen(hidden, 20).keys() == [:cast(3)]
+  expect times_chosen(shown, 20).keys() == [:cast(2)]
 }
 
 // Each of the other moves is due 500 times, give or take 22.
 test "it never makes a sure cast that lowers its lead, and is as likely to make any other move" {
   spells: List<(Target, Effect)> = [(:next, :gift), (:rivals, :bounty), (:caster, :gift)]
-  game = staged(Fortunes(3, holding([])), spells, opened: [1, 2])
+  game = lay_out(book_of([1, 1], spells, opened: [1, 2]), Fortunes(3, holding([])))
   others = accepted_moves(game).filter(move => move != :cast(1))
   times = times_chosen(game, 500 * others.size)
   expect Set.of(times.keys()) == Set.of(others) and times.has(:cast(2))
@@ -46,11 +49,12 @@ test "it never makes a sure cast that lowers its lead, and is as likely to make 
 
 test "a spell is sure if it hands out three treasures, or the last three of the hoard" {
   spells: List<(Target, Effect)> = [(:leader, :gift), (:rivals, :bounty), (:caster, :gift)]
-  expect sure_rise(staged(Fortunes(3, holding([])), spells, opened: [1]), :cast(1)) == 2
-  expect sure_rise(staged(Fortunes(4, holding([])), spells, opened: [1]), :cast(1)) is none
+  book = book_of([1, 1], spells, opened: [1, 2])
+  expect sure_rise(lay_out(book, Fortunes(3, holding([]))), :cast(1)) == 2
+  expect sure_rise(lay_out(book, Fortunes(4, holding([]))), :cast(1)) is none
 
   late = Fortunes(3, holding([copy Treasure.all[..13]]))
-  expect sure_rise(staged(late, spells, opened: [2]), :cast(2)) == -10
+  expect sure_rise(lay_out(book, late), :cast(2)) == -10
 }
 
 // ## A model, from NOTES.md. It makes each cast in the real game, and looks at what came of it.

@@ -1,61 +1,11 @@
 // How computers play when a move could end the game.
 import random
-import ./book { Book }
 import ./computer { Level, choose }
-import ./deck
-import ./game { Game, Move, lookalike, on_turn, random_positions }
+import ./game { Game, Move, lookalike, random_positions }
 import ./magic { Fortunes, PlayerCount, with_wards }
 import ./page { Effect, Seat, Target }
-import ./sheet { Sheet, words_on }
+import ./testing/layouts { Written, all_but, dealt_around, far_behind, lay_out }
 import ./treasury { Treasure, holding, with_top }
-
-// A spell in a staged book. Unless it has been opened, each page is its scribe's secret.
-data Written { opening: Int, target: Target, effect: Effect, is_opened: Bool = true }
-
-// A game whose book has the sheets named in `nest`, from the cover inward, and these spells. The
-// rest of the deck is dealt at random, and nothing is spent.
-fn dealt_around(spells: [Written], nest: Str, turn: Int, fortunes: Fortunes, seed: Int) -> Game {
-  var rng = random.new(seed)
-  dealt = deck.deal(fortunes.players, edit rng)
-  var targets = dealt.flat_map(words_on).map(face => face.0)
-  var effects = dealt.flat_map(words_on).map(face => face.1)
-  bound = nest.char_list().map(letter => Int(letter) - 'A')
-
-  // A sheet's outside is at twice its index in those lists, and its inside comes next.
-  faces = bound.map(i => 2 * i + 1) + bound.reversed().map(i => 2 * i)
-  var lefts = Map<Int, Target>(), rights = Map<Int, Effect>()
-  for spell in spells {
-    lefts[faces[spell.opening - 1]] = spell.target
-    rights[faces[faces.size - 1 - spell.opening]] = spell.effect
-  }
-
-  swap_in(edit targets, lefts)
-  swap_in(edit effects, rights)
-  sheets = List.filled_by(
-    12,
-    i => Sheet(
-      dealt[i].letter,
-      dealt[i].scribe,
-      outside: (targets[2 * i], effects[2 * i]),
-      inside: (targets[2 * i + 1], effects[2 * i + 1]),
-    ),
-  )
-
-  var book = Book(bound.map(i => sheets[i]))
-  for spell in spells.filter(spell => spell.is_opened) { _ = book.open(spell.opening) }
-  on_turn(turn, fortunes, Book(book.sheets), sheets)
-}
-
-// Puts the wanted words in their places, by swaps, so the deck keeps its makeup.
-fn swap_in<Words: Copy + Equal>(edit pages: List<Words>, wanted: Map<Int, Words>) {
-  var settled = Set<Int>()
-  for place, words in wanted {
-    places = List.filled_by(pages.size, i => i)
-    from = places.first_where(i => pages[i] == words and not settled.has(i)) else panic("none left")
-    pages.swap(place, from)
-    settled.add(place)
-  }
-}
 
 fn scores(game: Game) -> List<Int> {
   List.filled_by(game.fortunes.players, seat => game.fortunes.treasury.score(seat))
@@ -75,10 +25,6 @@ fn choices(level: Level, deal: fn(Int) -> Game) -> List<(Move, Game)> {
   })
 }
 
-fn all_but(others: [Treasure]) -> List<Treasure> {
-  Treasure.all.filter(treasure => not others.has(treasure))
-}
-
 // Rex is first, and leads ann by 34 to 19, with one treasure in the hoard.
 fn far_ahead(seed: Int) -> Game {
   anns: List<Treasure> = [:thimble, :moth, :ladder, :slipper, :clock, :comb, :fiddle]
@@ -96,15 +42,6 @@ test "hard gives a rival the last treasure if that wins it the game, and easy do
   for (move, after) in choices(:hard, far_ahead) {
     expect move == :cast(1) and after.is_over() and scores(after) == [34, 22]
   }
-}
-
-// Rex is second of three, and last with 9, and the hoard has two treasures.
-pub fn far_behind(seed: Int) -> Game {
-  rexs: List<Treasure> = [:moth, :slipper, :clock, :key]
-  bobs: List<Treasure> = [:thimble, :mirror, :kettle, :crown]
-  anns = all_but(rexs + bobs + [Treasure.spoon, Treasure.button])
-  spells = [Written { opening: 7, target: :caster, effect: :bounty }]
-  dealt_around(spells, "BACDF", 23, Fortunes(3, holding([anns, rexs, bobs])), seed)
 }
 
 test "hard doesn't take the last treasures if that loses it the game, and easy does" {
@@ -188,7 +125,7 @@ fn endgame(players: PlayerCount, edit rng: random.Rng) -> Game {
   rng.shuffle(edit hands)
   wards = List.filled_by(players, seat => Seat(seat)).filter(_ => rng.chance(0.25))
   fortunes = with_wards(Fortunes(players, with_top(holding(hands), treasures[..hoard_size])), wards)
-  on_turn(turn, fortunes, game.book, game.loose)
+  lay_out(game.book, fortunes, turn, game.loose)
 }
 
 test "in any endgame, hard takes a sure win, and makes no sure loss before the last turn" {

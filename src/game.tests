@@ -4,58 +4,22 @@ import ./magic { with_treasury }
 import ./page { Effect, PageId, Target }
 import ./screen
 import ./sheet { reworded_sheet }
+import ./testing/layouts { all_but, book_of, lay_out }
 import ./treasury { Treasure, holding, reburied }
 
-// Two players, whose every left page says "caster" and whose every right page has the one effect.
-// Seat 0 is the scribe of A, C, E and so on, and A and B are in the book.
-pub fn game_of(effect: Effect, seed: u64 = 0) -> Game {
-  letters = "ABCDEFGHIJKL".char_list()
-  sheets = List.filled_by(12, i => Sheet(letters[i], i % 2, (:caster, effect), (:caster, effect)))
-  Game {
-    book: Book(copy sheets[..2]),
-    loose: copy sheets[2..],
-    fortunes: Fortunes(2, holding([])),
-    rng: random.new(seed),
-  }
+// A game in any state, which only this module can make. Tests use testing/layouts.tests instead.
+pub fn assembled(
+  take book: Book,
+  take loose: List<Sheet>,
+  take fortunes: Fortunes,
+  turns_taken: Int,
+  seed: u64,
+) -> Game {
+  Game { book, loose, fortunes, turns_taken, rng: random.new(seed) }
 }
 
-// Seat 0 is to move, and the book has these spells from opening 1 on. Its sheets are all seat 1's,
-// so seat 0 knows only the openings in `opened`. None is spent.
-pub fn staged(fortunes: Fortunes, spells: [(Target, Effect)], opened: [Int]) -> Game {
-  covered = [(Target.caster, Effect.gift)] + spells + [(Target.caster, Effect.gift)]
-  last = covered.size - 1
-  var book = Book(
-    List.filled_by(
-      last / 2,
-      depth => Sheet(
-        Char(u8('A' + depth)),
-        1,
-        outside: (covered[last - depth].0, covered[depth].1),
-        inside: (covered[depth + 1].0, covered[last - depth - 1].1),
-      ),
-    )
-  )
-  for number in opened { expect book.open(number).effect == spells[number - 1].1 }
-  with_book(fortunes, book)
-}
-
-// Seat 0 is to move, and the book is as given, with nothing spent.
-pub fn with_book(fortunes: Fortunes, book: Book) -> Game {
-  loose = game_of(:gift).loose[book.sheets.size - 2..]
-  Game { book: Book(book.sheets), loose, fortunes, rng: random.new(0) }
-}
-
-// The same game, but it's this seat's turn in the first round.
-pub fn with_turn(game: Game, seat: Seat) -> Game { Game { ..game, turns_taken: seat } }
-
-// A game on this turn, counted from 1. Those of the twelve sheets that aren't in its book are in
-// their scribes' hands.
-pub fn on_turn(turn: Int, fortunes: Fortunes, take book: Book, sheets: [Sheet]) -> Game {
-  loose = sheets.filter(sheet => not book.sheets.any(bound => bound.letter == sheet.letter))
-  Game { book, loose, fortunes, turns_taken: turn - 1, rng: random.new(0) }
-}
-
-pub fn with_loose(game: Game, take loose: List<Sheet>) -> Game { Game { ..game, loose } }
+// The openings are A2|B1, B2|B3 and B4|A3, and each is `caster | gift`.
+fn gifts() -> Book { book_of([0, 1], [(:caster, :gift)]) }
 
 fn Game.nest(self) -> Text { @book.sheets.map(sheet => "{sheet.letter}").join("") }
 
@@ -69,7 +33,7 @@ test "the sheets are dealt equally, and each player has one in the book" {
 }
 
 test "players take turns inserting, refolding and casting" {
-  var game = game_of(:gift)
+  var game = lay_out(gifts())
   expect game.play(0, :insert('E', 0)) == :inserted('E', 0)
   expect game.play(1, :insert('D', 3)) == :inserted('D', 3)
   expect game.play(0, :refold('B')) == :refolded('B')
@@ -79,7 +43,7 @@ test "players take turns inserting, refolding and casting" {
 }
 
 test "each kind of bad move is refused" {
-  var game = game_of(:gift)
+  var game = lay_out(gifts())
   expect game.play(1, :cast(1)) fails :not_your_turn
   expect game.play(0, :insert(each('A', 'D', 'Z'), 0)) fails :not_in_hand
   expect game.play(0, :insert('C', each(-1, 3))) fails :no_such_depth
@@ -90,20 +54,19 @@ test "each kind of bad move is refused" {
 }
 
 test "a forecast is refused as the cast is, but not for being out of turn" {
-  var game = game_of(:gift)
+  var game = lay_out(gifts())
   expect game.forecast(1, each(-1, 0, 4)) fails :no_such_opening
   expect game.forecast(1, 2).spell == Spell { target: :caster, effect: :gift, scribe: 1 }
   _ = game.play(0, :cast(2))
   expect game.forecast(each(0, 1), 2) fails :spent
 }
 
-// The openings are A2|B1, B2|B3 and B4|A3.
 test "a forecast needs both pages to be the caster's own or opened" {
-  var game = game_of(:gift)
+  var game = lay_out(gifts())
   expect game.forecast(0, each(1, 2, 3)) fails :unknown_pages
   expect game.forecast(1, each(1, 3)) fails :unknown_pages
 
-  // Then they're A2|B3, B4|B1 and B2|A3, with B2 and B3 opened.
+  // Then the openings are A2|B3, B4|B1 and B2|A3, with B2 and B3 opened.
   _ = game.play(0, :cast(2))
   _ = game.play(1, :refold('B'))
   expect game.forecast(0, each(1, 3)).spell.effect == :gift
@@ -114,7 +77,7 @@ test "a strong spell sends any one sheet to any other depth" {
   effect = each(Effect.bounty, :curse, :plunder)
   var nests = Set<Text>()
   for seed in 0..40 {
-    var game = game_of(effect, u64(seed))
+    var game = lay_out(book_of([0, 1], [(:caster, effect)]), seed: u64(seed))
     _ = game.play(0, :insert('C', 2))
     _ = game.play(1, :cast(1))
     nests.add(game.nest())
@@ -126,7 +89,7 @@ test "a strong spell sends any one sheet to any other depth" {
 test "a fright can't be foretold from the last one" {
   var pairs = Set<(Int, Int)>()
   for seed in 0..40 {
-    var game = game_of(:curse, u64(seed))
+    var game = lay_out(book_of([0, 1], [(:caster, :curse)]), seed: u64(seed))
     pairs.add((game.frighten().from, game.frighten().from))
   }
 
@@ -144,14 +107,13 @@ test "the first fright differs from one deal to another" {
 }
 
 test "the game ends after its last turn" {
-  var game = game_of(:gift)
+  var game = lay_out(gifts())
   for turn in 0..36 { _ = game.play(turn % 2, :refold('A')) }
   expect game.play(0, :refold('A')) fails :no_game
 }
 
 test "the game ends as soon as the hoard is empty" {
-  fortunes = Fortunes(2, holding([Treasure.all.filter(treasure => treasure != :key)]))
-  var game = Game { ..game_of(:gift), fortunes }
+  var game = lay_out(gifts(), Fortunes(2, holding([all_but([:key])])))
   _ = game.play(0, :cast(1))
   expect game.play(1, :cast(2)) fails :no_game
 }

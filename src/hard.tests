@@ -1,10 +1,9 @@
-import ./game { staged, with_loose }
 import ./sheet { Sheet }
-import ./treasury { holding }
+import ./testing/layouts { book_of, lay_out }
 
 // Nobody has a treasure, and the hoard's top two are the Thorn Crown (5) and the Thorn Fiddle (3).
 fn position(spells: [(Target, Effect)], opened: [Int], take hand: List<Sheet>) -> Game {
-  with_loose(staged(Fortunes(2, holding([])), spells, opened), hand).masked(0)
+  lay_out(book_of([1, 1], spells, opened), loose: hand).masked(0)
 }
 
 const three_spells: List<(Target, Effect)> = [(:caster, :ward), (:next, :gift), (:caster, :bounty)]

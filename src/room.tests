@@ -1,5 +1,5 @@
-import ./endings { far_behind }
 import ./sheet { words_on }
+import ./testing/layouts { far_behind }
 import ./treasury { Treasure }
 
 pub fn game_in(room: Room) -> Game? { room.game }

@@ -1,15 +1,16 @@
 import random
-import ./game { game_of, rewritten }
+import ./game { rewritten }
 import ./magic { Outcome, PlayerCount }
 import ./page { PageId }
 import ./paper { random_move }
+import ./testing/layouts { book_of, lay_out }
 import ./treasury { holding }
 
 const two: List<Name> = ["ann", "bob"]
 const four: List<Name> = ["ann", "bob", "cy", "di"]
 
 test "the board stars a player's secrets, and hides those of others" {
-  var game = game_of(:gift)
+  var game = lay_out(book_of([0, 1], [(:caster, :gift)]))
   _ = game.play(0, :cast(1))
   _ = game.play(1, :insert('D', 2))
   expect board(game, two, 1) == """
@@ -36,7 +37,7 @@ test "the board stars a player's secrets, and hides those of others" {
 }
 
 test "a strong spell is told with its results and the book's fright" {
-  var game = game_of(:bounty)
+  var game = lay_out(book_of([0, 1], [(:caster, :bounty)]))
   expect narration(game.play(0, :cast(2)), two, 0) == """
     ann opens the book at 2: caster | BOUNTY
       ann receives the Thorn Crown (5).

@@ -1,15 +1,15 @@
 // Players try casts, in games that are laid out by hand and in random ones.
 import random
-import ./book { Book, Spell }
+import ./book { Spell }
 import ./command { Name }
-import ./game { Game, lookalike, random_positions, with_book, with_turn }
+import ./game { Game, lookalike, random_positions }
 import ./lobby { Lobby, empty_lobby, set_game_of_room }
 import ./magic { Fortunes, PlayerCount }
 import ./page { Effect, Seat, Target }
 import ./room { ClientId }
 import ./screen
-import ./sheet { Sheet }
 import ./testing/guests { start_game, type_with_rollback }
+import ./testing/layouts { all_but, book_of, lay_out }
 import ./treasury { Treasure, Treasury, holding, with_top }
 
 const names: List<Name> = ["ann", "bob", "cy", "di"]
@@ -57,16 +57,6 @@ fn Den.row(edit self, seat: Seat, opening: Int) -> Text {
   panic("the board has no opening {opening}")
 }
 
-// A sheet for each scribe, from the cover to the center, with the one spell on every face.
-fn book_of(scribes: [Seat], target: Target, effect: Effect) -> Book {
-  Book(
-    List.filled_by(
-      scribes.size,
-      depth => Sheet(Char(u8('A' + depth)), scribes[depth], (target, effect), (target, effect)),
-    )
-  )
-}
-
 const usual_top: List<Treasure> = [:thimble, :slipper, :key]
 
 fn ladder_and_pearl() -> Fortunes {
@@ -74,7 +64,7 @@ fn ladder_and_pearl() -> Fortunes {
 }
 
 test "a tried gift is told to the asker alone, and can then be cast" {
-  var den = Den(with_book(ladder_and_pearl(), book_of([ann, ann], :caster, :gift)))
+  var den = Den(lay_out(book_of([ann, ann], [(:caster, :gift)]), ladder_and_pearl()))
   expect den.row(ann, 1) == "caster* | gift*"
   expect den.try_cast(ann, 1) == """
     If you did that:
@@ -89,10 +79,9 @@ test "a tried gift is told to the asker alone, and can then be cast" {
 
 test "a strong spell can be tried again and again, and no sheet moves" {
   // Bob's page at opening 3 was opened while his sheet was at the center.
-  var book = book_of([ann, bob], :caster, :bounty)
-  _ = book.open(2)
+  var book = book_of([ann, bob], [(:caster, :bounty)], opened: [2])
   book.move(1, 0)
-  var den = Den(with_book(ladder_and_pearl(), book))
+  var den = Den(lay_out(book, ladder_and_pearl()))
   expect den.row(ann, 3) == "caster* | BOUNTY"
   var untried = copy den
   for _ in 0..5 {
@@ -111,9 +100,7 @@ test "a strong spell can be tried again and again, and no sheet moves" {
 }
 
 fn den_with_open_filch(fortunes: Fortunes) -> Den {
-  var book = book_of([ann, ann, ann], :next, :filch)
-  _ = book.open(4)
-  Den(with_book(fortunes, book))
+  Den(lay_out(book_of([ann, ann, ann], [(:next, :filch)], opened: [4]), fortunes))
 }
 
 test "a cast that's tried out of turn has the asker as its caster" {
@@ -147,7 +134,7 @@ test "a ward that a tried spell would shatter is kept" {
 
 test "a try doesn't name a fourth treasure, or the score that it would make" {
   fortunes = Fortunes(3, with_top(holding([]), usual_top))
-  var den = Den(with_book(fortunes, book_of([ann, ann], :rivals, :bounty)))
+  var den = Den(lay_out(book_of([ann, ann], [(:rivals, :bounty)]), fortunes))
   expect den.row(ann, 2) == "rivals* | BOUNTY*"
   expect den.try_cast(ann, 2) == """
     If you did that:
@@ -164,8 +151,8 @@ test "a try doesn't name a fourth treasure, or the score that it would make" {
 
 test "a try says that a cast would empty the hoard, and the game goes on" {
   anns: List<Treasure> = [:thimble, :moth, :ladder, :mirror, :spoon]
-  bobs = Treasure.all.filter(treasure => treasure != :egg and not anns.has(treasure))
-  var den = Den(with_book(Fortunes(2, holding([anns, bobs])), book_of([ann, ann], :caster, :gift)))
+  fortunes = Fortunes(2, holding([anns, all_but(anns + [Treasure.egg])]))
+  var den = Den(lay_out(book_of([ann, ann], [(:caster, :gift)]), fortunes))
   expect den.try_cast(ann, 1) == """
     If you did that:
     ann opens the book at 1: caster | gift
@@ -179,7 +166,7 @@ test "a try says that a cast would empty the hoard, and the game goes on" {
 }
 
 test "a try gives away neither page, if the asker's board hides one or both" {
-  var den = Den(with_book(ladder_and_pearl(), book_of([ann, bob], :caster, :gift)))
+  var den = Den(lay_out(book_of([ann, bob], [(:caster, :gift)]), ladder_and_pearl()))
   for i, row in ["caster* | ?", "? | ?", "? | gift*"] {
     expect den.row(ann, i + 1) == row
     expect den.try_cast(ann, i + 1) == "! You can only try a cast if you know both of its pages.\n"
@@ -189,7 +176,8 @@ test "a try gives away neither page, if the asker's board hides one or both" {
 // ## A model, from the ticket. It makes the cast in the real game, and rewords its announcement.
 
 fn plain_reply(game: Game, seat: Seat, number: Int) -> Text {
-  var after = with_turn(game, seat)
+  // The asker is given the turn, in the first round, so that only the hoard can end the game.
+  var after = lay_out(game.book, game.fortunes, turn: seat + 1, loose: game.loose)
   event = after.play(seat, :cast(number)) catch refusal { return "! {refusal.message}\n" }
   opening = game.book.opening(number)
   is_known = (opening.left.is_opened or opening.left.scribe == seat)
@@ -258,9 +246,8 @@ test "every spell is foretold rightly, however little is left in the hoard" {
     _ = fortunes.resolve(Spell { target: :scribe, effect: :ward, scribe: rng.below(players) }, ann)
     for target in Target.all {
       for effect in Effect.all {
-        var book = book_of([ann, bob], target, effect)
-        _ = book.open(1)
-        check_tries(with_book(fortunes, book), edit rng)
+        book = book_of([ann, bob], [(target, effect)], opened: [1])
+        check_tries(lay_out(book, fortunes), edit rng)
       }
     }
   }
