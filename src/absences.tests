@@ -5,10 +5,10 @@ import tasks
 import ./command { Name }
 import ./game { Game }
 import ./lobby { Lobby, empty_lobby, game_of_room, set_game_of_room }
-import ./paper { random_move }
 import ./room { ClientId }
 import ./screen
 import ./testing/guests { cut_off, reply_with_rollback, type_with_rollback }
+import ./testing/positions { random_move }
 import ./testing/wording { key_in, order_in }
 
 type Standing = connected(ClientId) | cut_off(since: MonotonicTime) | seatless

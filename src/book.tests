@@ -1,8 +1,8 @@
+pub fn with_sheets(book: Book, take sheets: List<Sheet>) -> Book { Book { ..book, sheets } }
+
 fn plain_sheet(letter: Char) -> Sheet { Sheet(letter, 0, (:caster, :gift), (:rivals, :curse)) }
 
 fn plain_book(letters: Str) -> Book { Book(letters.char_list().map(plain_sheet)) }
-
-pub fn with_sheets(book: Book, take sheets: List<Sheet>) -> Book { Book { ..book, sheets } }
 
 fn label<Words>(page: Page<Words>) -> Text { "{page.id.sheet}{page.id.number}" }
 

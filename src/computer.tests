@@ -1,5 +1,5 @@
-import ./game { accepted_moves, lookalike, random_positions }
 import ./magic { PlayerCount }
+import ./testing/positions { accepted_moves, lookalike, random_positions }
 
 // Plays a game with a hard computer in one seat and easy ones in the rest, and returns the hard
 // one's share of the win.

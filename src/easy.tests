@@ -1,7 +1,7 @@
-import ./game { accepted_moves, random_positions }
 import ./magic { Fortunes, PlayerCount }
 import ./page { Effect, Target }
 import ./testing/layouts { book_of, lay_out }
+import ./testing/positions { accepted_moves, random_positions }
 import ./treasury { Treasure, holding, with_top }
 
 fn times_chosen(game: Game, tries: Int) -> Map<Move, Int> {

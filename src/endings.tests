@@ -1,10 +1,11 @@
 // How computers play when a move could end the game.
 import random
 import ./computer { Level, choose }
-import ./game { Game, Move, lookalike, random_positions }
+import ./game { Game, Move }
 import ./magic { Fortunes, PlayerCount, with_wards }
 import ./page { Effect, Seat, Target }
 import ./testing/layouts { Written, all_but, dealt_around, far_behind, lay_out }
+import ./testing/positions { lookalike, random_positions }
 import ./treasury { Treasure, holding, with_top }
 
 fn scores(game: Game) -> List<Int> {

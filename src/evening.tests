@@ -8,9 +8,9 @@ import ./game { Game, Move, rewritten }
 import ./lobby { Lobby, empty_lobby, game_of_room, set_game_of_room }
 import ./magic { PlayerCount }
 import ./page { PageId }
-import ./paper { random_move }
 import ./screen
 import ./testing/guests { Guest, cut_off, type_with_rollback }
+import ./testing/positions { random_move }
 import ./testing/wording { key_in, move_words, order_in }
 
 const names: List<Name> = ["ann", "bob", "cy", "di", "eve"]

@@ -1,11 +1,11 @@
 import ./book { with_sheets }
 import ./command { Name }
-import ./magic { with_treasury }
-import ./page { Effect, PageId, Target }
+import ./page { Effect }
 import ./screen
 import ./sheet { reworded_sheet }
 import ./testing/layouts { all_but, book_of, lay_out }
-import ./treasury { Treasure, holding, reburied }
+import ./testing/positions { accepted_moves, lookalike, random_positions }
+import ./treasury { holding }
 
 // A game in any state, which only this module can make. Tests use testing/layouts.tests instead.
 pub fn assembled(
@@ -16,6 +16,19 @@ pub fn assembled(
   seed: u64,
 ) -> Game {
   Game { book, loose, fortunes, turns_taken, rng: random.new(seed) }
+}
+
+// The same game, but with other words on each page that `should_change` picks. Each shift from 1 to
+// 5 gives different ones.
+pub fn rewritten(game: Game, shift: Int, should_change: fn(PageId) -> Bool) -> Game {
+  Game {
+    ..game,
+    book: with_sheets(
+      game.book,
+      game.book.sheets.map(sheet => reworded_sheet(sheet, shift, should_change)),
+    ),
+    loose: game.loose.map(sheet => reworded_sheet(sheet, shift, should_change)),
+  }
 }
 
 // The openings are A2|B1, B2|B3 and B4|A3, and each is `caster | gift`.
@@ -118,49 +131,6 @@ test "the game ends as soon as the hoard is empty" {
   expect game.play(1, :cast(2)) fails :no_game
 }
 
-// The same game, but with other words on each page that `should_change` picks. Each shift from 1 to
-// 5 gives different ones.
-pub fn rewritten(game: Game, shift: Int, should_change: fn(PageId) -> Bool) -> Game {
-  Game {
-    ..game,
-    book: with_sheets(
-      game.book,
-      game.book.sheets.map(sheet => reworded_sheet(sheet, shift, should_change)),
-    ),
-    loose: game.loose.map(sheet => reworded_sheet(sheet, shift, should_change)),
-  }
-}
-
-// A game that the viewer can't tell from this one: others' unopened pages, the hoard below its top
-// three and the frights to come are all different.
-pub fn lookalike(game: Game, viewer: Seat, edit rng: random.Rng) -> Game {
-  var secrets = Set<PageId>()
-  for sheet in game.book.sheets + game.loose {
-    if sheet.scribe == viewer { continue }
-    for face in [sheet.outside, sheet.inside] {
-      if not face.left.is_opened { secrets.add(face.left.id) }
-      if not face.right.is_opened { secrets.add(face.right.id) }
-    }
-  }
-
-  Game {
-    ..rewritten(game, rng.between(1, 5), id => secrets.has(id)),
-    fortunes: with_treasury(game.fortunes, reburied(game.fortunes.treasury, edit rng)),
-    rng: random.new(rng.next()),
-  }
-}
-
-// The game before each turn of one that's played at random.
-pub fn random_positions(players: PlayerCount, edit rng: random.Rng) -> List<Game> {
-  var game = Game(players, rng.next()), positions = List<Game>()
-  while not game.is_over() {
-    positions.push(game)
-    _ = game.play(game.current_seat(), rng.choice(game.possible_moves()) else panic("no move"))
-  }
-
-  positions
-}
-
 test "a masked game has all that its viewer is shown, and nothing that's hidden from them" (
   players: PlayerCount,
   seed: u32,
@@ -177,22 +147,6 @@ test "a masked game has all that its viewer is shown, and nothing that's hidden 
     expect twin.book == masked.book and twin.loose == masked.loose
     expect twin.fortunes == masked.fortunes and twin.rng.next() == masked.rng.next()
   }
-}
-
-// Tries every move that could be typed, within one of the limits, and keeps those that are
-// accepted.
-pub fn accepted_moves(game: Game) -> List<Move> {
-  var moves = List.filled_by(25, opening => Move.cast(opening))
-  for letter in "ABCDEFGHIJKLM".chars {
-    moves.push(:refold(letter))
-    for depth in -1..=13 { moves.push(:insert(letter, depth)) }
-  }
-
-  moves.filter(move => {
-    var trial = copy game
-    _ = trial.play(game.current_seat(), move) catch _ { return false }
-    true
-  })
 }
 
 test "the possible moves are those that the game accepts, each once" (

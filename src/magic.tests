@@ -1,6 +1,14 @@
 import ./page { Target }
 import ./treasury { holding }
 
+pub fn with_treasury(fortunes: Fortunes, take treasury: Treasury) -> Fortunes {
+  Fortunes { ..fortunes, treasury }
+}
+
+pub fn with_wards(fortunes: Fortunes, seats: [Seat]) -> Fortunes {
+  Fortunes { ..fortunes, warded: Set.of(seats) }
+}
+
 // The scores are 6, 10, 0 and 3, and the hoard's top two are the crown and the fiddle.
 fn four_players() -> Fortunes {
   Fortunes(4, holding([[:thimble, :egg], [:moth, :pearl, :kettle], [], [:clock]]))
@@ -75,12 +83,4 @@ test "a ward is kept when there's nothing to lose" {
   expect fortunes.cast(:caster, :plunder) == [(0, :untouched)]
   expect fortunes.cast(:laggard, :curse) == [(2, :untouched)]
   expect fortunes.warded.size == 2
-}
-
-pub fn with_treasury(fortunes: Fortunes, take treasury: Treasury) -> Fortunes {
-  Fortunes { ..fortunes, treasury }
-}
-
-pub fn with_wards(fortunes: Fortunes, seats: [Seat]) -> Fortunes {
-  Fortunes { ..fortunes, warded: Set.of(seats) }
 }

@@ -1,9 +1,10 @@
 // Plays games beside a model that has no sheets, only a row of pages, and handles them as someone
 // with real paper would. It calls none of the book's code.
 import random
-import ./game { Game, Move }
+import ./game { Game }
 import ./magic { PlayerCount }
 import ./page { Effect, PageId, Target }
+import ./testing/positions { random_move }
 import ./treasury { Treasure }
 
 type Paper {
@@ -40,17 +41,6 @@ fn Paper.move(edit self, letter: Char, depth: Int) {
 
 fn Paper.facing(self, opening: Int) -> (PageId, PageId) {
   (@pages[2 * opening - 1], @pages[2 * opening])
-}
-
-// Mostly moves that are allowed, and never one that shows what's on the pages.
-pub fn random_move(game: Game, edit rng: random.Rng) -> Move {
-  letter = Char(u8('A' + rng.below(13)))
-  size = game.book.sheets.size
-  match rng.below(8) {
-    0..=3 => :insert(letter, rng.below(size + 3) - 1)
-    4 => :refold(letter)
-    else => :cast(rng.below(2 * size + 1))
-  }
 }
 
 test "a whole game matches real paper" (players: PlayerCount, seed: u32) {

@@ -1,9 +1,8 @@
 import random
 import ./game { rewritten }
 import ./magic { Outcome, PlayerCount }
-import ./page { PageId }
-import ./paper { random_move }
 import ./testing/layouts { book_of, lay_out }
+import ./testing/positions { pages_hidden_from, random_move }
 import ./treasury { holding }
 
 const two: List<Name> = ["ann", "bob"]
@@ -118,15 +117,6 @@ test "nothing that a player is told depends on others' unopened pages" (
   viewer = seed % players
   dealt = Game(players, seed)
   (told, ended) = transcript(dealt, seed, viewer)
-
-  var secrets = Set<PageId>()
-  for sheet in ended.book.sheets + ended.loose {
-    if sheet.scribe == viewer { continue }
-    for face in [sheet.outside, sheet.inside] {
-      if not face.left.is_opened { secrets.add(face.left.id) }
-      if not face.right.is_opened { secrets.add(face.right.id) }
-    }
-  }
-
-  expect transcript(rewritten(dealt, 1, id => secrets.has(id)), seed, viewer).0 == told
+  hidden = pages_hidden_from(ended, viewer)
+  expect transcript(rewritten(dealt, 1, id => hidden.has(id)), seed, viewer).0 == told
 }

@@ -15,6 +15,13 @@ pub fn with_top(treasury: Treasury, top: [Treasure]) -> Treasury {
   Treasury { ..treasury, hoard: rest + top.reversed() }
 }
 
+// The same treasury, but with the hoard shuffled below its top three.
+pub fn reburied(take treasury: Treasury, edit rng: random.Rng) -> Treasury {
+  buried = max(treasury.hoard.size - 3, 0)
+  rng.shuffle(edit treasury.hoard[..buried])
+  treasury
+}
+
 expect holding([[]]).score(0) == 0
 expect holding([[:thimble, :egg], [:moth]]).score(0) == 6
 expect holding([[:thimble, :moth, :ladder]]).score(0) == 8
@@ -51,11 +58,4 @@ test "any treasure can be anywhere in a new hoard" {
   }
 
   expect seen.size == 16 * 16
-}
-
-// The same treasury, but with the hoard shuffled below its top three.
-pub fn reburied(take treasury: Treasury, edit rng: random.Rng) -> Treasury {
-  buried = max(treasury.hoard.size - 3, 0)
-  rng.shuffle(edit treasury.hoard[..buried])
-  treasury
 }

@@ -2,7 +2,7 @@
 import random
 import ./book { Spell }
 import ./command { Name }
-import ./game { Game, lookalike, random_positions }
+import ./game { Game }
 import ./lobby { Lobby, empty_lobby, set_game_of_room }
 import ./magic { Fortunes, PlayerCount }
 import ./page { Effect, Seat, Target }
@@ -10,6 +10,7 @@ import ./room { ClientId }
 import ./screen
 import ./testing/guests { start_game, type_with_rollback }
 import ./testing/layouts { all_but, book_of, lay_out }
+import ./testing/positions { lookalike, random_positions }
 import ./treasury { Treasure, Treasury, holding, with_top }
 
 const names: List<Name> = ["ann", "bob", "cy", "di"]
