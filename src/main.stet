@@ -22,9 +22,12 @@ claim never uses page.Page.seen_by except [
 
 claim never uses page.Page.open except [room.Room.play]
 
-// **Turns.** These two have claims about whose move they make, and there's no other way to make
-// one.
+// **Turns.** Every move starts in `act` or `leave`, whose claims say whose move it may be.
 claim never uses game.Game.play except [room.Room.act, room.Room.leave]
+
+// An exception covers all that it calls, so those two could still reach the game directly. But
+// their claims about computers and starts watch only `Room.play`, so every move has to pass there
+// too.
 claim never uses game.Game.play except [room.Room.play]
 
 data Options is cli.Cli {

@@ -61,46 +61,32 @@ fn Room.seat_of(self, client: ClientId) -> Seat {
   @players.find_where(player => player.presence == :here(client)) else panic("the client is seated")
 }
 
+// Every action comes through here, so a rule that's claimed here holds for all of them, and for any
+// that's added. Each comment names the code that keeps the rule.
 pub fn Room.act(edit self, client: ClientId, action: Action) -> News {
-  // **Nobody moves for me.** A seat's move is the one that its own connection asked for, or else a
-  // pass for a player who has gone, or who is skipped for holding up the game, or a computer's own.
-  claim before Game.play(_, mover, played) {
-    presence = (old self).presence_at(mover)
-    (action == :play(played) and presence == :here(client))
-      or (played is :pass and presence == :gone)
-      or (played is :pass and action is :skip and has_held_up(old self, mover))
-      or is_computer(presence)
-      or (action is :start and old @game is none)
-  }
-
-  // A start shuffles the seats, and then moves for nobody who is a person.
+  // **Nobody moves for me.** Only the `:play` arm, `skip` and `begin_turn` make a move.
+  claim before Game.play(_, mover, move) { is_rightful_move(old self, client, action, mover, move) }
   claim before Room.play(room, mover, _) {
-    if action is :start {
-      is_permutation(room.players, old @players) and not is_seated_person(room.presence_at(mover))
-    }
+    if action is :start { is_rightful_first_mover(old self, room, mover) }
   }
 
-  claim before Room.play(room, mover, played) { is_computers_own(room, mover, played) }
+  // **Computers move at once, and by their own choice.** `begin_turn` keeps these.
+  claim before Room.play(room, mover, move) { is_computers_own(room, mover, move) }
   claim if waits_for_person(old self) { waits_for_person(self) }
 
-  // **Nobody skips me for their own absence.** A skip moves the game on only for a player whose
-  // present connection has had its seat for the last three minutes.
+  // **Nobody skips me for their own absence.** `skip` keeps this.
   claim before Game.play(_, _, _) {
-    if action is :skip {
-      any Clock.monotonic returned now { has_sat_waiting(old self, client, now) }
-    }
+    if action is :skip { has_sat_waiting(old self, client) }
   }
 
-  // **Seats.** While a game goes on, no move or skip costs anyone their seat or their key.
-  claim if old @game is not none and @game is not none {
-    @players == old @players
-      or (action is :bot(name, level) and is_takeover(old @players, @players, name, level))
-  }
+  // **Seats.** Only `seat_computer` changes one during a game.
+  claim changes_seats_only_by_takeover(old self, self, action)
 
+  // **Endings.** Only `begin_turn` ends a game, by calling `finish`, and `start` won't replace one.
   claim is_not_cut_short(old self, self)
   claim if succeeds { is_result_for_stayers(old self, self, result.result, none) }
 
-  // Being refused, looking and trying a move cost nothing, not even time.
+  // **Being refused, looking and trying a move cost nothing,** not even time. Every arm keeps this.
   claim if fails or action is :look | :preview(_) { identical(self, old self) }
 
   seat = @seat_of(client)

@@ -1,4 +1,4 @@
-// What a room must do. Only claims use this, and it calls none of the code that it judges.
+// What a room must do. Only claims use this.
 part of room
 
 spec fn Room.presence_at(self, seat: Seat) -> Presence? { @players.get(seat)?.presence }
@@ -29,12 +29,45 @@ spec fn is_takeover(before: [Player], after: [Player], name: Name, level: Level)
   }
 }
 
+// While a game goes on, no move or skip costs anyone their seat or their key.
+spec fn changes_seats_only_by_takeover(before: Room, after: Room, action: Action) -> Bool {
+  if before.game is not none and after.game is not none {
+    after.players == before.players
+      or (action is :bot(name, level) and is_takeover(before.players, after.players, name, level))
+  }
+}
+
+// The messages go to that seat's connection, and no other.
 spec fn is_for_seat(messages: [Message], room: Room, seat: Seat) -> Bool {
   seat < room.players.size
     and every message in messages { room.players[seat].presence == :here(message.to) }
 }
 
 // ## Turns
+
+// A seat's move is the one that its own connection asked for, or else a pass for a player who has
+// gone, or who is skipped for holding up the game, or a computer's own. A start changes the seats,
+// so it has the next rule instead.
+spec fn is_rightful_move(
+  before: Room,
+  client: ClientId,
+  action: Action,
+  mover: Seat,
+  move: Move,
+) -> Bool {
+  presence = before.presence_at(mover)
+  (action == :play(move) and presence == :here(client))
+    or (move is :pass and presence == :gone)
+    or (move is :pass and action is :skip and has_held_up(before, mover))
+    or is_computer(presence)
+    or (action is :start and before.game is none)
+}
+
+// A start shuffles the seats, and then moves for nobody who is a person.
+spec fn is_rightful_first_mover(before: Room, started: Room, mover: Seat) -> Bool {
+  is_permutation(started.players, before.players)
+    and not is_seated_person(started.presence_at(mover))
+}
 
 // **Patience.** It's this seat's turn, and that turn or the player's absence has lasted 3 minutes.
 spec fn has_held_up(room: Room, seat: Seat) -> Bool {
@@ -45,9 +78,12 @@ spec fn has_held_up(room: Room, seat: Seat) -> Bool {
     }
 }
 
-spec fn has_sat_waiting(room: Room, client: ClientId, now: MonotonicTime) -> Bool {
-  any player in room.players {
-    player.presence == :here(client) and now - player.arrived_at >= 3m
+// The client's present connection has had its seat for the last three minutes.
+spec fn has_sat_waiting(room: Room, client: ClientId) -> Bool {
+  any Clock.monotonic returned now {
+    any player in room.players {
+      player.presence == :here(client) and now - player.arrived_at >= 3m
+    }
   }
 }
 
