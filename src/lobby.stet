@@ -95,9 +95,9 @@ fn Lobby.leave(edit self, edit tx: Tx, client: ClientId) {
 fn Lobby.depart(edit self, edit tx: Tx, client: ClientId, go: fn(edit Room) -> News) {
   room_name = @clients.at_to_edit(client).room.take() else return
   @publish(edit tx, go(edit @rooms.at_to_edit(room_name)))
-  if @rooms.at(room_name).is_empty() {
+  if not @rooms.at(room_name).has_seated_person() {
     @rooms.remove(room_name)
-  } else if not @rooms.at(room_name).has_anyone_here() {
+  } else if not @rooms.at(room_name).has_connected_person() {
     @deserted.push_back(room_name)
     @deserted_at.put(room_name, Clock.monotonic())
     @clear_deserted_rooms()

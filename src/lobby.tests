@@ -228,7 +228,7 @@ test "no mix of commands leaves a client, a seat or a room stranded" (seed: u32)
 
     for name in lobby.rooms.keys() {
       has_clients = lobby.clients.any((_, client) => client.room == name)
-      expect lobby.rooms.at(name).has_anyone_here() == has_clients
+      expect lobby.rooms.at(name).has_connected_person() == has_clients
       expect lobby.deserted.has(name) == not has_clients
     }
   }

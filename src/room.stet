@@ -48,10 +48,12 @@ pub fn Room.new(name: Name) -> Room {
   Room { name, players: [], game: none, game_began: now, turn_began: now }
 }
 
-// Computers aren't company.
-pub fn Room.is_empty(self) -> Bool { not @players.any(player => player.is_person()) }
+// A person who is cut off still has their seat.
+pub fn Room.has_seated_person(self) -> Bool { @players.any(player => player.is_person()) }
 
-pub fn Room.has_anyone_here(self) -> Bool { @players.any(player => player.presence is :here(_)) }
+pub fn Room.has_connected_person(self) -> Bool {
+  @players.any(player => player.presence is :here(_))
+}
 
 pub fn Room.is_playing(self) -> Bool { @game is not none }
 

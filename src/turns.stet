@@ -77,7 +77,7 @@ fn Room.begin_turn(edit self, take messages: List<Message>) -> News {
 
     // Once every person has gone, computers don't play on, and the game runs out like any other.
     move: Move = match @players[mover].presence {
-      :computer(level) | :stand_in(level) if not @is_empty() =>
+      :computer(level) | :stand_in(level) if @has_seated_person() =>
         computer.choose(level, game, fresh_seed())
       else => :pass
     }
