@@ -1,4 +1,6 @@
 // One game, from the deal to its end: whose turn it is, which moves are allowed, and what they do.
+part true_forecasts
+
 import random
 import ./book { Book, Spell }
 import ./deck
@@ -337,30 +339,4 @@ spec fn is_cast(before: Game, after: Game, opening: Int, casting: Casting) -> Bo
       casting.spell.effect is :gift | :ward | :fumble | :filch
         and book.is_opened_at(before.book.sheets, sheets, opening)
     }
-}
-
-// ## What a try should say
-
-// **A forecast comes true.** If the asker is handed the turn and makes the cast, it's accepted, and
-// does what was foretold. Nothing calls this code.
-pub fn forecast_comes_true(game: Game, caster: Seat, opening: Int) -> ProofOnly<Bool>
-    fails nothing {
-  proved require caster < game.fortunes.players and not game.is_over()
-
-  claim result
-
-  foretold = game.forecast(caster, opening) catch _ { return proof_only(true) }
-  var after = copy game
-  if after.current_seat() != caster { after.turns_taken = caster }
-  event = after.play(caster, :cast(opening)) catch _ { return proof_only(false) }
-  :cast(casting) = event else return proof_only(false)
-  var fortunes = copy game.fortunes
-  hits = fortunes.resolve(foretold.spell, caster)
-  prove foretold.spell == casting.spell
-  prove identical(fortunes, after.fortunes) and hits == casting.hits
-  prove foretold.foretells(game.fortunes, fortunes, hits)
-  proof_only(
-    foretold.spell == casting.spell
-      and foretold.foretells(game.fortunes, after.fortunes, casting.hits)
-  )
 }
