@@ -106,7 +106,7 @@ proof fn results_agree(
 pub fn forecast_hides_buried(a: Fortunes, b: Fortunes, spell: Spell, caster: Seat) -> Bool {
   proved require caster < a.players and look_alike(a, b)
 
-  claim result and Forecast(a, spell, caster) == Forecast(b, spell, caster)
+  claim result and CastForecast(a, spell, caster) == CastForecast(b, spell, caster)
 
   var after_a = copy a, after_b = copy b
   hits_a = after_a.resolve(spell, caster)
@@ -133,8 +133,8 @@ pub fn forecast_hides_buried(a: Fortunes, b: Fortunes, spell: Spell, caster: Sea
     scores_agree(a, b, seat)
   }
 
-  first = Forecast(a, spell, caster)
-  second = Forecast(b, spell, caster)
+  first = CastForecast(a, spell, caster)
+  second = CastForecast(b, spell, caster)
   prove first.foretells(a, after_a, hits_a) and second.foretells(b, after_b, hits_b)
   prove first.hits == second.hits
   prove every seat: Seat {

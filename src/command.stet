@@ -24,7 +24,7 @@ pub type Action =
   | look
   | skip
   | play(Move)
-  | preview(Move)
+  | forecast(Move)  // Players type `try`, which is a reserved word here.
   | bot(Name, Level)
   | dismiss(name: Text)
 
@@ -50,7 +50,7 @@ pub fn parse(line: [u8]) -> Command {
     ["dismiss", ..] => :act(:dismiss(words[1..].join(" ")))
     ["insert" | "refold" | "cast", ..] =>
       :act(:play(parse_move(words) else fail Refusal.move_usage))
-    ["try", ..] => :act(:preview(parse_move(words[1..]) else fail Refusal.preview_usage))
+    ["try", ..] => :act(:forecast(parse_move(words[1..]) else fail Refusal.try_usage))
     else => fail Refusal.unknown_command
   }
 }
@@ -84,8 +84,8 @@ expect parse("insert cd 1") fails :move_usage
 expect parse("cast -1") fails :move_usage
 expect parse("cast 99999999999999999999") fails :move_usage
 expect parse("rejoin den") fails :rejoin_usage
-expect parse("try cast 3") == :act(:preview(:cast(3)))
-expect parse("try look") fails :preview_usage
+expect parse("try cast 3") == :act(:forecast(:cast(3)))
+expect parse("try look") fails :try_usage
 expect parse("pass") fails :unknown_command
 expect parse("Bot Rex HARD") == :act(:bot("rex", :hard))
 expect parse("bot rex easy now") fails :bot_usage

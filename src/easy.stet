@@ -1,7 +1,7 @@
 // The easy computer, which takes the best sure thing, and otherwise moves at random.
 import random
 import ./game { Game, Move, could_be_typed }
-import ./treasury { hoard_preview }
+import ./treasury { visible_treasures }
 
 pub fn choose(game: Game, edit rng: random.Rng) -> Move {
   claim could_be_typed(game, result)
@@ -23,6 +23,6 @@ fn sure_rise(game: Game, move: Move) -> Int? {
   spell = try game.book.opening(number).spell_seen_by(seat)
   var after = copy game.fortunes
   hits = after.resolve(spell, seat)
-  if hits.count(hit => hit.outcome is :gained(_)) > hoard_preview { return none }
+  if hits.count(hit => hit.outcome is :gained(_)) > visible_treasures { return none }
   after.lead(seat) - game.fortunes.lead(seat)
 }

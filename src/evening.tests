@@ -167,10 +167,11 @@ fn Evening.check_view(self, guest: Guest, text: Str, own_step: Step?) {
 
   view = screen.board(game, @order, seat) + prompt
   if own_step is some(:try_out(:cast(opening))) {
-    words = screen.forecast_words(game.forecast(seat, opening), opening, @order, seat)
-    expect text == "If you did that:\n{words}"
+    words = screen.forecast_words(:cast(opening, game.forecast_cast(seat, opening)), @order, seat)
+    expect text == words and text.starts_with("If you did that:\n")
   } else if own_step is some(:try_out(move)) {
-    expect text == "If you did that:\n" + screen.pages(game.preview(seat, move), @order, seat)
+    :book(book) = game.forecast(seat, move) else panic("it isn't a cast")
+    expect text == "If you did that:\n" + screen.pages(book, @order, seat)
   } else if own_step == :say("look") {
     expect text == view
   } else if own_step == :rejoin {

@@ -1,25 +1,29 @@
-// What a spell would do, as far as a player may know that before it's cast. A forecast holds
-// nothing of the hoard below its top three, so its wording can't give that away.
+// A forecast is the answer to `try`: what a move would do, as far as a player may know that before
+// it's made. It holds no treasure from below the hoard's top three, so its wording can't name one.
 part buried
 
-import ./book { Spell }
+import ./book { Book, Spell }
 import ./magic { Fortunes, Hit }
 import ./page { Seat }
-import ./treasury { hoard_preview }
+import ./treasury { visible_treasures }
+
+// An insert or a refold shows the book that it would leave. For a cast, that would give away the
+// fright, so it shows only what the spell would do.
+pub type Forecast = book(Book) | cast(opening: Int, CastForecast)
 
 // A blind gift is a treasure from below the hoard's top three.
 pub type Foreseen = known(Hit) | blind_gift(Seat)
 
 pub data Score { now: Int, after: Int? }  // `after` is none for a player who gets a blind gift.
 
-pub data Forecast {
+pub data CastForecast {
   spell: Spell,
   hits: List<Foreseen>,
   scores: List<Score>,  // by seat
   empties_hoard: Bool,
 }
 
-pub fn Forecast.new(fortunes: Fortunes, spell: Spell, caster: Seat) -> Forecast {
+pub fn CastForecast.new(fortunes: Fortunes, spell: Spell, caster: Seat) -> CastForecast {
   require caster < fortunes.players
 
   var after = copy fortunes
@@ -27,7 +31,7 @@ pub fn Forecast.new(fortunes: Fortunes, spell: Spell, caster: Seat) -> Forecast 
   summarize(spell, hits, fortunes, after)
 }
 
-fn summarize(spell: Spell, real_hits: [Hit], before: Fortunes, after: Fortunes) -> Forecast {
+fn summarize(spell: Spell, real_hits: [Hit], before: Fortunes, after: Fortunes) -> CastForecast {
   proved require gives_from_top(before, real_hits)
 
   claim result.spell == spell and result.foretells(before, after, real_hits)
@@ -47,12 +51,12 @@ fn summarize(spell: Spell, real_hits: [Hit], before: Fortunes, after: Fortunes) 
     after: if hits.has(:blind_gift(seat)) { none } else { after.treasury.score(seat) },
   })
 
-  Forecast { spell, hits, scores, empties_hoard: after.treasury.hoard.is_empty() }
+  CastForecast { spell, hits, scores, empties_hoard: after.treasury.hoard.is_empty() }
 }
 
 // A spell that gives takes one treasure off the hoard with each hit, until that's empty.
 fn foresee(hit: Hit, earlier_hits: Int) -> Foreseen {
-  if hit.outcome is :gained(_) and earlier_hits >= hoard_preview {
+  if hit.outcome is :gained(_) and earlier_hits >= visible_treasures {
     :blind_gift(hit.seat)
   } else {
     :known(hit)
@@ -74,7 +78,7 @@ pub spec fn is_buried_gift(before: Fortunes, hit: Hit) -> Bool {
 
 // The forecast has each of these hits, every score and whether the hoard is emptied. All that it
 // leaves out is a treasure from below the top three, and the new score of whoever gets one.
-pub spec fn Forecast.foretells(self, before: Fortunes, after: Fortunes, hits: [Hit]) -> Bool {
+pub spec fn CastForecast.foretells(self, before: Fortunes, after: Fortunes, hits: [Hit]) -> Bool {
   @hits.size == hits.size
     and (every i, hit in hits {
       @hits[i] == if is_buried_gift(before, hit) { :blind_gift(hit.seat) } else { :known(hit) }

@@ -3,13 +3,13 @@ import ./page { Effect, Target }
 import ./treasury { Treasure, holding }
 
 // Seat 0 is the caster and the scribe.
-fn forecast_of(fortunes: Fortunes, target: Target, effect: Effect) -> Forecast {
-  Forecast(fortunes, Spell { target, effect, scribe: 0 }, 0)
+fn forecast_of(fortunes: Fortunes, target: Target, effect: Effect) -> CastForecast {
+  CastForecast(fortunes, Spell { target, effect, scribe: 0 }, 0)
 }
 
 fn known(seat: Seat, outcome: Outcome) -> Foreseen { :known(Hit { seat, outcome }) }
 
-fn Forecast.scores_after(self) -> List<Int?> { @scores.map(score => score.after) }
+fn CastForecast.scores_after(self) -> List<Int?> { @scores.map(score => score.after) }
 
 test "the top three treasures are named, and a fourth isn't" {
   forecast = forecast_of(Fortunes(4, holding([])), :leader, :gift)

@@ -4,7 +4,7 @@ part true_forecasts
 import random
 import ./book { Book, Spell }
 import ./deck
-import ./forecast { Forecast }
+import ./forecast { CastForecast, Forecast }
 import ./magic { Fortunes, Hit, PlayerCount }
 import ./page { PageId, Seat }
 import ./refusal { Refusal }
@@ -195,24 +195,31 @@ pub fn Game.play(edit self, seat: Seat, move: Move) -> Event fails Refusal {
   event
 }
 
-// The book as an insert or a refold would leave it, which a player may work out at any time. The
-// book after a cast would give away its pages and its fright, so a cast has a forecast instead.
-pub fn Game.preview(self, seat: Seat, move: Move) -> Book {
-  claim if move is :cast(_) { fails }
+// What a move would do if this seat made it now, whoever's turn it is.
+pub fn Game.forecast(self, seat: Seat, move: Move) -> Forecast {
+  require seat < @fortunes.players
 
-  var trial = copy self
+  // Nobody is shown the book as a cast would leave it.
+  claim if succeeds { (result is :book(_)) == (move is not :cast(_)) }
+
   match move {
-    :insert(letter, depth) => _ = trial.insert(seat, letter, depth)
-    :refold(letter) => _ = trial.refold(letter)
-    :cast(_) | :pass => fail Refusal.preview_usage
+    :insert(letter, depth) => {
+      var trial = copy self
+      _ = trial.insert(seat, letter, depth)
+      :book(trial.book)
+    }
+    :refold(letter) => {
+      var trial = copy self
+      _ = trial.refold(letter)
+      :book(trial.book)
+    }
+    :cast(opening) => :cast(opening, @forecast_cast(seat, opening))
+    :pass => :book(@book)
   }
-
-  trial.book
 }
 
-// What a cast would do if this seat made it now, whoever's turn it is. They have to know both
-// pages, or trying each opening would read them the whole book.
-pub fn Game.forecast(self, caster: Seat, opening: Int) -> Forecast {
+// The caster has to know both pages, or trying each opening would read them the whole book.
+pub fn Game.forecast_cast(self, caster: Seat, opening: Int) -> CastForecast {
   require caster < @fortunes.players
 
   // **Tries.** Any cast can be tried by a player who may read both of its pages, and by no other.
@@ -220,7 +227,7 @@ pub fn Game.forecast(self, caster: Seat, opening: Int) -> Forecast {
 
   @check_castable(opening)
   spell = @book.opening(opening).spell_seen_by(caster) else fail Refusal.unknown_pages
-  Forecast(@fortunes, spell, caster)
+  CastForecast(@fortunes, spell, caster)
 }
 
 fn Game.insert(edit self, seat: Seat, letter: Char, depth: Int) -> Event {

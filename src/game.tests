@@ -68,22 +68,22 @@ test "each kind of bad move is refused" {
 
 test "a forecast is refused as the cast is, but not for being out of turn" {
   var game = lay_out(gifts())
-  expect game.forecast(1, each(-1, 0, 4)) fails :no_such_opening
-  expect game.forecast(1, 2).spell == Spell { target: :caster, effect: :gift, scribe: 1 }
+  expect game.forecast_cast(1, each(-1, 0, 4)) fails :no_such_opening
+  expect game.forecast_cast(1, 2).spell == Spell { target: :caster, effect: :gift, scribe: 1 }
   _ = game.play(0, :cast(2))
-  expect game.forecast(each(0, 1), 2) fails :spent
+  expect game.forecast_cast(each(0, 1), 2) fails :spent
 }
 
 test "a forecast needs both pages to be the caster's own or opened" {
   var game = lay_out(gifts())
-  expect game.forecast(0, each(1, 2, 3)) fails :unknown_pages
-  expect game.forecast(1, each(1, 3)) fails :unknown_pages
+  expect game.forecast_cast(0, each(1, 2, 3)) fails :unknown_pages
+  expect game.forecast_cast(1, each(1, 3)) fails :unknown_pages
 
   // Then the openings are A2|B3, B4|B1 and B2|A3, with B2 and B3 opened.
   _ = game.play(0, :cast(2))
   _ = game.play(1, :refold('B'))
-  expect game.forecast(0, each(1, 3)).spell.effect == :gift
-  expect game.forecast(0, 2) fails :unknown_pages
+  expect game.forecast_cast(0, each(1, 3)).spell.effect == :gift
+  expect game.forecast_cast(0, 2) fails :unknown_pages
 }
 
 test "a strong spell sends any one sheet to any other depth" {

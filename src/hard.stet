@@ -64,7 +64,7 @@ fn sure_ending(game: Game, move: Move) -> Ending? {
     return ending(scores, seat)
   }
 
-  forecast = game.forecast(seat, number) catch _ { return none }
+  forecast = game.forecast_cast(seat, number) catch _ { return none }
   is_sure = forecast.scores.all(score => score.after is not none)
   if not (is_sure and (forecast.empties_hoard or is_last_turn)) { return none }
   ending(forecast.scores.map(score => score.after else panic("the cast is sure")), seat)
@@ -116,7 +116,9 @@ fn Outlook.rate(edit self, game: Game, move: Move) -> F64 {
     return @gain(@guess(game.book.opening(number), @seat)) + @prospects(others)
   }
 
-  @prospects(unspent(game.preview(@seat, move) catch _ { panic("the move is possible") }))
+  forecast = game.forecast(@seat, move) catch _ { panic("the move is possible") }
+  :book(book) = forecast else panic("it isn't a cast")
+  @prospects(unspent(book))
 }
 
 fn unspent(book: Book) -> List<Opening> {

@@ -16,7 +16,7 @@ import ./talk
 // opened only by a player's move.
 claim never uses page.Page.seen_by except [
   room.Room.show_view,
-  room.Room.show_preview,
+  room.Room.show_forecast,
   computer.choose,
 ]
 

@@ -210,17 +210,17 @@ test "trying a move shows its result to that player alone, and changes nothing" 
     expect send(second, "look\n") == before
     expect receive(first) == ""
 
-    preview = send(first, "try refold a\n").trim_prefix("If you did that:\n")
-    expect send(first, "refold a\nlook\n").contains(preview)
+    forecast = send(first, "try refold a\n").trim_prefix("If you did that:\n")
+    expect send(first, "refold a\nlook\n").contains(forecast)
   })
 }
 
 test "a player who tries a move out of turn sees their own pages" with scenarios {
   with_server(() => {
     [_, second] = start_game(["ann", "bob"]).order else panic("two players")
-    preview = send(second, "try refold a\n")
-    expect preview.contains("  1  A ") and between(preview, "  1  A ", "|").contains("?")
-    expect between(preview, "  2  B {second}", "B {second}").count("*") == 2
+    forecast = send(second, "try refold a\n")
+    expect forecast.contains("  1  A ") and between(forecast, "  1  A ", "|").contains("?")
+    expect between(forecast, "  2  B {second}", "B {second}").count("*") == 2
   })
 }
 

@@ -56,16 +56,10 @@ fn Room.show_view(self, seat: Seat) -> List<Message> {
   [Message { to: client, text: @view(seat) }]
 }
 
-fn Room.show_preview(self, seat: Seat, move: Move) -> List<Message> {
+fn Room.show_forecast(self, seat: Seat, move: Move) -> List<Message> {
   claim if succeeds { is_for_seat(result, self, seat) }
 
   game = @game else fail Refusal.no_game
   :here(client) = @players[seat].presence else return []
-  outcome = if move is :cast(opening) {
-    screen.forecast_words(game.forecast(seat, opening), opening, @names(), seat)
-  } else {
-    screen.pages(game.preview(seat, move), @names(), seat)
-  }
-
-  [Message { to: client, text: "If you did that:\n" + outcome }]
+  [Message { to: client, text: screen.forecast_words(game.forecast(seat, move), @names(), seat) }]
 }

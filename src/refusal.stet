@@ -11,7 +11,7 @@ pub table Refusal  | message: Str {
   room_full        | "That room is full."
   no_such_computer | "No computer player here has that name."
   move_usage       | "A move looks like insert C 2, refold A or cast 3."
-  preview_usage    | "You can try any move, as in try refold A or try cast 3."
+  try_usage        | "You can try any move, as in try refold A or try cast 3."
   not_seated       | "You aren't in a room. Type join ROOM NAME."
   game_under_way   | "A game is already under way in that room."
   too_few_players  | "A game needs at least two players."

@@ -89,7 +89,7 @@ pub fn Room.act(edit self, client: ClientId, action: Action) -> News {
   claim if succeeds { is_result_for_stayers(old self, self, result.result, none) }
 
   // **Being refused, looking and trying a move cost nothing,** not even time. Every arm keeps this.
-  claim if fails or action is :look | :preview(_) { identical(self, old self) }
+  claim if fails or action is :look | :forecast(_) { identical(self, old self) }
 
   seat = @seat_of(client)
   match action {
@@ -99,6 +99,6 @@ pub fn Room.act(edit self, client: ClientId, action: Action) -> News {
     :look => News { messages: @show_view(seat) }
     :play(move) => @begin_turn(@play(seat, move))
     :skip => @begin_turn(@skip(seat))
-    :preview(move) => News { messages: @show_preview(seat, move) }
+    :forecast(move) => News { messages: @show_forecast(seat, move) }
   }
 }

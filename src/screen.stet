@@ -2,12 +2,12 @@
 import unicode
 import ./book { Book, Spell }
 import ./command { Name }
-import ./forecast { Forecast, Score }
+import ./forecast { CastForecast, Forecast, Score }
 import ./game { Casting, Event, Game, max_turns }
 import ./magic { Fortunes, Hit }
 import ./page { Effect, Page, Seat, Target }
 import ./sheet { Face, Sheet }
-import ./treasury { Treasure, hoard_preview }
+import ./treasury { Treasure, visible_treasures }
 
 const treasures_per_line = 3
 
@@ -89,7 +89,14 @@ pub fn board(game: Game, names: [Name], viewer: Seat) -> Text {
     + hand(game.loose, viewer)
 }
 
-pub fn forecast_words(forecast: Forecast, opening: Int, names: [Name], caster: Seat) -> Text {
+pub fn forecast_words(forecast: Forecast, names: [Name], viewer: Seat) -> Text {
+  "If you did that:\n" + match forecast {
+    :book(book) => pages(book, names, viewer)
+    :cast(opening, foretold) => cast_forecast_words(foretold, opening, names, viewer)
+  }
+}
+
+fn cast_forecast_words(forecast: CastForecast, opening: Int, names: [Name], caster: Seat) -> Text {
   var text = spell_line(forecast.spell, opening, names[caster])
   for foreseen in forecast.hits {
     text.add(match foreseen {
@@ -138,7 +145,7 @@ fn standings(fortunes: Fortunes, names: [Name]) -> Text {
 }
 
 fn hoard(treasures: [Treasure]) -> Text {
-  top = treasures.last_items(hoard_preview).reversed().map(treasure_words)
+  top = treasures.last_items(visible_treasures).reversed().map(treasure_words)
   "The hoard has {treasures.size}. From the top: {top.join(", ")}\n"
 }
 

@@ -90,14 +90,12 @@ fn transcript(take game: Game, seed: u32, viewer: Seat) -> (Text, Game) {
   var rng = random.new(seed), text = ""
   while not game.is_over() {
     text.add(board(game, names, viewer))
-    preview = match random_move(game, edit rng) {
-      :cast(opening) => forecast_words(game.forecast(viewer, opening), opening, names, viewer)
-      move => pages(game.preview(viewer, move), names, viewer)
-    } catch refusal {
+    tried = random_move(game, edit rng)
+    reply = forecast_words(game.forecast(viewer, tried), names, viewer) catch refusal {
       "{refusal.message}"
     }
 
-    text.add(preview)
+    text.add(reply)
     mover = game.current_seat()
     event = game.play(mover, random_move(game, edit rng)) catch refusal {
       text.add(refusal.message)

@@ -89,7 +89,7 @@ pub fn view_keeps_secrets(room: Room, other: Game, viewer: Seat) -> Bool {
 }
 
 // The reply to `try`, or the reason for refusing it.
-pub fn preview_keeps_secrets(room: Room, other: Game, viewer: Seat, move: Move) -> Bool
+pub fn forecast_keeps_secrets(room: Room, other: Game, viewer: Seat, move: Move) -> Bool
     fails nothing {
   proved require room.game is some(game) and games_look_alike(game, other, viewer)
 
@@ -100,9 +100,9 @@ pub fn preview_keeps_secrets(room: Room, other: Game, viewer: Seat, move: Move) 
     proof searches_agree(game, other, viewer, letter, viewer)
   }
 
-  first = reply_of(() => game.preview(viewer, move))
-  second = reply_of(() => other.preview(viewer, move))
-  if first is :accepted(a) and second is :accepted(b) {
+  first = reply_of(() => game.forecast(viewer, move))
+  second = reply_of(() => other.forecast(viewer, move))
+  if first is :accepted(:book(a)) and second is :accepted(:book(b)) {
     prove books_look_alike(a, b, viewer)
     if not are_drawn_alike(a, b, room.names(), viewer) { return false }
   } else {
@@ -110,7 +110,8 @@ pub fn preview_keeps_secrets(room: Room, other: Game, viewer: Seat, move: Move) 
   }
 
   twin = Room { ..room, game: other }
-  reply_of(() => room.show_preview(viewer, move)) == reply_of(() => twin.show_preview(viewer, move))
+  reply_of(() => room.show_forecast(viewer, move))
+    == reply_of(() => twin.show_forecast(viewer, move))
 }
 
 // Anyone's move gets the same refusal in both games, or else the same report, unless it casts two

@@ -3,7 +3,7 @@
 part of hard
 
 import ./computer
-import ./forecast { Forecast }
+import ./forecast { CastForecast }
 import ./magic { Hit }
 import ./spell_rules as rules
 
@@ -96,7 +96,7 @@ fn masking_hides_no_ending(game: Game, move: Move) -> Bool fails nothing {
         return false
       }
 
-      prove Forecast(known.fortunes, spell, seat) == Forecast(game.fortunes, spell, seat)
+      prove CastForecast(known.fortunes, spell, seat) == CastForecast(game.fortunes, spell, seat)
     }
   }
 
@@ -118,7 +118,7 @@ fn played(game: Game, move: Move) -> Game fails nothing {
   event = after.play(seat, move) catch _ { panic("the move is possible") }
   :cast(number) = move else return after
   :cast(casting) = event else panic("a cast is announced")
-  foretold = game.forecast(seat, number) catch _ { return after }
+  foretold = game.forecast_cast(seat, number) catch _ { return after }
   var fortunes = copy game.fortunes
   hits = fortunes.resolve(foretold.spell, seat)
   prove foretold.spell == casting.spell
@@ -134,7 +134,7 @@ fn played(game: Game, move: Move) -> Game fails nothing {
 }
 
 proof fn sure_if_no_blind_gift(
-  foretold: Forecast,
+  foretold: CastForecast,
   before: Fortunes,
   after: Fortunes,
   caster: Seat,

@@ -2,8 +2,8 @@
 import random
 import ./page { Seat }
 
-pub const pair_bonus = 2     // for each two treasures that share a charm
-pub const hoard_preview = 3  // how many of the hoard's top treasures everyone sees
+pub const pair_bonus = 2         // for each two treasures that share a charm
+pub const visible_treasures = 3  // how many of the hoard's top treasures everyone sees
 
 pub type Charm = moon | ember | tide | thorn
 
@@ -45,7 +45,7 @@ pub fn Treasury.new(edit rng: random.Rng) -> Treasury {
 pub fn Treasury.masked(self) -> Treasury {
   claim result.looks_like(self) and result.hoard.size == @hoard.size
 
-  top = @hoard.last_items(hoard_preview)
+  top = @hoard.last_items(visible_treasures)
   buried = Treasure.all.filter(treasure => not @holders.has(treasure) and not top.has(treasure))
   prove @hoard == @hoard[..@hoard.size - top.size] + top
   prove every treasure: Treasure { Treasure.all.count(each => each == treasure) == 1 }

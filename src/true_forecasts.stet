@@ -9,7 +9,7 @@ pub fn forecast_comes_true(game: Game, caster: Seat, opening: Int) -> ProofOnly<
 
   claim result
 
-  foretold = game.forecast(caster, opening) catch _ { return proof_only(true) }
+  foretold = game.forecast_cast(caster, opening) catch _ { return proof_only(true) }
   var after = copy game
   if after.current_seat() != caster { after.turns_taken = caster }
   event = after.play(caster, :cast(opening)) catch _ { return proof_only(false) }
