@@ -1,28 +1,29 @@
 // The easy computer, which takes the best sure thing, and otherwise moves at random.
 import random
 import ./game { Game, Move, could_be_typed }
-import ./treasury { visible_treasures }
+import ./magic { lead_of }
+import ./sure_cast { sure_cast }
+
+// The rise is 0 for anything but a sure cast.
+data Rated { move: Move, rise: Int }
 
 pub fn choose(game: Game, edit rng: random.Rng) -> Move {
   claim could_be_typed(game, result)
 
-  moves = game.possible_moves()
+  rated = game.possible_moves().map(move => Rated { move, rise: sure_rise(game, move) else 0 })
 
   // The first of equal ones is at the lowest opening.
-  best = moves.max_by(move => sure_rise(game, move) else 0) else panic("a refold is possible")
-  if sure_rise(game, best) is some(rise) and rise > 0 { return best }
+  best = rated.max_by(each => each.rise) else panic("a refold is possible")
+  if best.rise > 0 { return best.move }
 
-  harmless = moves.filter(move => not (sure_rise(game, move) is some(rise) and rise < 0))
-  rng.choice(harmless) else panic("a refold is harmless")
+  harmless = rated.filter(each => each.rise >= 0)
+  (rng.choice(harmless) else panic("a refold is harmless")).move
 }
 
 // How much the move would raise the mover's lead, if it's a sure cast.
 fn sure_rise(game: Game, move: Move) -> Int? {
   :cast(number) = move else return none
+  after = try sure_cast(game, number)
   seat = game.current_seat()
-  spell = try game.book.opening(number).spell_seen_by(seat)
-  var after = copy game.fortunes
-  hits = after.resolve(spell, seat)
-  if hits.count(hit => hit.outcome is :gained(_)) > visible_treasures { return none }
-  after.lead(seat) - game.fortunes.lead(seat)
+  lead_of(after.scores, seat) - game.fortunes.lead(seat)
 }

@@ -9,6 +9,7 @@ import ./deck { copies_of_effect, copies_of_target }
 import ./game { Game, Move, could_be_typed, max_turns }
 import ./magic { Fortunes }
 import ./page { Effect, Page, Seat, Target }
+import ./sure_cast { sure_cast }
 
 const ward_worth = 1.0
 const setup_weight = 0.6  // A spell that's left for the next turn may be gone by then.
@@ -59,15 +60,11 @@ fn sure_ending(game: Game, move: Move) -> Ending? {
   seat = game.current_seat()
   is_last_turn = game.turns_taken == max_turns - 1
   :cast(number) = move else {
-    if not is_last_turn { return none }
-    scores = List.filled_by(game.fortunes.players, each => game.fortunes.treasury.score(each))
-    return ending(scores, seat)
+    return if is_last_turn { ending(game.fortunes.scores(), seat) } else { none }
   }
 
-  forecast = game.forecast_cast(seat, number) catch _ { return none }
-  is_sure = forecast.scores.all(score => score.after is not none)
-  if not (is_sure and (forecast.empties_hoard or is_last_turn)) { return none }
-  ending(forecast.scores.map(score => score.after else panic("the cast is sure")), seat)
+  after = try sure_cast(game, number)
+  if after.empties_hoard or is_last_turn { ending(after.scores, seat) } else { none }
 }
 
 fn ending(scores: [Int], seat: Seat) -> Ending {

@@ -41,10 +41,16 @@ pub fn Fortunes.is_leader(self, seat: Seat) -> Bool {
   @seats_from(0).all(other => @treasury.score(other) <= @treasury.score(seat))
 }
 
+pub fn Fortunes.scores(self) -> List<Int> {
+  List.filled_by(@players, seat => @treasury.score(seat))
+}
+
+pub fn Fortunes.lead(self, seat: Seat) -> Int { lead_of(@scores(), seat) }
+
 // A player's score, minus the best of the others'.
-pub fn Fortunes.lead(self, seat: Seat) -> Int {
-  best = @seats_from(seat)[1..].map(rival => @treasury.score(rival)).max()
-  @treasury.score(seat) - (best else panic("there are at least two players"))
+pub fn lead_of(take scores: List<Int>, seat: Seat) -> Int {
+  own = scores.remove(seat)
+  own - (scores.max() else panic("there are at least two players"))
 }
 
 fn Fortunes.is_laggard(self, seat: Seat) -> Bool {
