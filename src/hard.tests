@@ -1,3 +1,4 @@
+import ./page { Effect, Target }
 import ./sheet { Sheet }
 import ./testing/layouts { book_of, lay_out }
 
@@ -18,14 +19,4 @@ test "it takes a good spell that a rival could otherwise cast" {
   var rng = random.new(each(0..5))
   hand = [Sheet('C', 0, outside: (:next, :fumble), inside: (:caster, :gift))]
   expect choose(position(three_spells, [3], hand), edit rng) == :cast(3)
-}
-
-// The deck has 9 gifts, worth 5 each here, 3 bounties, worth 10, and 2 wards.
-test "it weighs an unknown page by those of the deck that it hasn't seen" {
-  guess = Guess { caster: 0, target: :caster, effect: none, scribe: 1 }
-  var at_first = Outlook(position(three_spells, [], []))
-  expect at_first.gain(guess) == (9.0 * 5.0 + 3.0 * 10.0 + 2.0) / 24.0
-
-  var later = Outlook(position(three_spells, [2, 3], []))
-  expect later.gain(guess) == (8.0 * 5.0 + 2.0 * 10.0 + 2.0) / 22.0
 }

@@ -4,7 +4,7 @@ part of hard
 
 import ./computer
 import ./forecast { CastForecast }
-import ./magic { Hit }
+import ./magic { Fortunes, Hit }
 import ./spell_rules as rules
 
 // The move ended the game. If it was a cast, the mover knew both of its pages, and it handed out
