@@ -1,13 +1,13 @@
-// Proves that a forecast doesn't depend on the order of the hoard below its top three. Nothing
-// calls this code.
+// Proves that a forecast doesn't depend on the order of the hoard below its top three. The proofs
+// in sure_endings.stet build on this, but the server never runs it.
 part of forecast
 
 import ./page { Effect }
 import ./spell_rules as rules
 import ./treasury { Treasure }
 
-// The board shows the size of the hoard.
-spec fn look_alike(a: Fortunes, b: Fortunes) -> Bool {
+// The two differ at most in the order of the hoard below its top three. The board shows its size.
+spec fn alike_but_for_buried(a: Fortunes, b: Fortunes) -> Bool {
   a.players == b.players
     and identical(a.warded, b.warded)
     and a.treasury.looks_like(b.treasury)
@@ -27,7 +27,7 @@ proof fn scores_agree(a: Fortunes, b: Fortunes, seat: Seat) {
 }
 
 proof fn targets_agree(a: Fortunes, b: Fortunes, spell: Spell, caster: Seat) {
-  require look_alike(a, b)
+  require alike_but_for_buried(a, b)
 
   claim rules.named_seats(a, spell, caster) == rules.named_seats(b, spell, caster)
 
@@ -62,7 +62,7 @@ proof fn outcomes_agree(
   one: Hit,
   other: Hit,
 ) {
-  require look_alike(a, b) and one.seat == other.seat
+  require alike_but_for_buried(a, b) and one.seat == other.seat
   require rules.is_due(a, effect, caster, earlier, one)
   require rules.is_due(b, effect, caster, earlier, other)
 
@@ -87,7 +87,7 @@ proof fn results_agree(
   caster: Seat,
   seat: Seat,
 ) {
-  require look_alike(a, b) and hits_a.size == hits_b.size
+  require alike_but_for_buried(a, b) and hits_a.size == hits_b.size
   require every i in 0..hits_a.size { hits_look_alike(a, b, hits_a[i], hits_b[i]) }
   require rules.is_whole_truth(a, after_a, caster, hits_a)
   require rules.is_whole_truth(b, after_b, caster, hits_b)
@@ -104,9 +104,9 @@ proof fn results_agree(
 
 // **Buried treasures.** A spell has the same forecast, whatever lies below the top three.
 pub fn forecast_hides_buried(a: Fortunes, b: Fortunes, spell: Spell, caster: Seat) -> Bool {
-  proved require caster < a.players and look_alike(a, b)
+  proved require caster < a.players and alike_but_for_buried(a, b)
 
-  claim result and CastForecast(a, spell, caster) == CastForecast(b, spell, caster)
+  claim result
 
   var after_a = copy a, after_b = copy b
   hits_a = after_a.resolve(spell, caster)

@@ -93,7 +93,7 @@ test "on the last turn, hard casts blindly if any other move is a sure loss" {
   expect choices(:hard, behind_and_unsure).all(((move, _)) => move is :cast(_))
 }
 
-// ## A model, from the ticket. It makes each move in the real game, and looks at what came of it.
+// ## A plain model. It makes each move in the real game, and looks at what came of it.
 
 fn is_sure(game: Game, move: Move, after: Game) -> Bool {
   :cast(number) = move else return true

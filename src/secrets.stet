@@ -1,6 +1,6 @@
 // Proves that what a player is shown, and what a computer chooses, doesn't depend on what's hidden
-// from them. Nothing calls this code. Each function does one thing in two games that differ only
-// in that.
+// from them. The server never runs this code. Each function does one thing in two games that
+// differ only in what's hidden.
 part of room
 
 import ./book { Book }
@@ -32,7 +32,8 @@ spec fn books_look_alike(a: Book, b: Book, viewer: Seat) -> Bool {
   sheets_look_alike(a.sheets, b.sheets, viewer) and a.spent == b.spent
 }
 
-spec fn games_look_alike(a: Game, b: Game, viewer: Seat) -> Bool {
+// The two games differ at most in the pages that the viewer may not read, and the frights to come.
+spec fn alike_but_for_pages_and_frights(a: Game, b: Game, viewer: Seat) -> Bool {
   books_look_alike(a.book, b.book, viewer)
     and sheets_look_alike(a.loose, b.loose, viewer)
     and identical(a.fortunes, b.fortunes)
@@ -62,7 +63,7 @@ fn are_drawn_alike(a: Book, b: Book, names: [Name], viewer: Seat) -> Bool {
 }
 
 proof fn searches_agree(a: Game, b: Game, viewer: Seat, letter: Char, seat: Seat) {
-  require games_look_alike(a, b, viewer)
+  require alike_but_for_pages_and_frights(a, b, viewer)
 
   claim a.book.sheets.find_where(sheet => sheet.letter == letter)
     == b.book.sheets.find_where(sheet => sheet.letter == letter)
@@ -78,7 +79,7 @@ fn reply_of<T>(attempt: fn() -> T fails Refusal) -> Reply<T> {
 
 // The board and the hand, as sent at the start, on a player's turn, and for a look or a rejoin.
 pub fn view_keeps_secrets(room: Room, other: Game, viewer: Seat) -> Bool {
-  proved require room.game is some(game) and games_look_alike(game, other, viewer)
+  proved require room.game is some(game) and alike_but_for_pages_and_frights(game, other, viewer)
 
   claim result
 
@@ -91,7 +92,7 @@ pub fn view_keeps_secrets(room: Room, other: Game, viewer: Seat) -> Bool {
 // The reply to `try`, or the reason for refusing it.
 pub fn forecast_keeps_secrets(room: Room, other: Game, viewer: Seat, move: Move) -> Bool
     fails nothing {
-  proved require room.game is some(game) and games_look_alike(game, other, viewer)
+  proved require room.game is some(game) and alike_but_for_pages_and_frights(game, other, viewer)
 
   claim result
 
@@ -123,7 +124,7 @@ pub fn move_keeps_secrets(
   mover: Seat,
   move: Move,
 ) -> ProofOnly<Bool> fails nothing {
-  proved require games_look_alike(a, b, viewer) and a.has_same_luck(b)
+  proved require alike_but_for_pages_and_frights(a, b, viewer) and a.has_same_luck(b)
 
   claim result
 
@@ -161,8 +162,8 @@ pub fn move_keeps_secrets(
   proof_only(first == second)
 }
 
-// The two games may also differ in the hoard below its top three, and in the frights to come.
-spec fn games_seem_alike(a: Game, b: Game, viewer: Seat) -> Bool {
+// The two games may also differ in the hoard below its top three.
+spec fn alike_but_for_pages_frights_and_buried(a: Game, b: Game, viewer: Seat) -> Bool {
   books_look_alike(a.book, b.book, viewer)
     and sheets_look_alike(a.loose, b.loose, viewer)
     and a.fortunes.players == b.fortunes.players
@@ -173,7 +174,7 @@ spec fn games_seem_alike(a: Game, b: Game, viewer: Seat) -> Bool {
 
 // **A computer never cheats.** Given the same luck of its own, it makes the same move in both.
 pub fn computer_never_cheats(level: Level, a: Game, b: Game, seed: u64) -> Bool {
-  proved require games_seem_alike(a, b, a.current_seat())
+  proved require alike_but_for_pages_frights_and_buried(a, b, a.current_seat())
 
   claim result
 

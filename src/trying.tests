@@ -174,7 +174,7 @@ test "a try gives away neither page, if the asker's board hides one or both" {
   }
 }
 
-// ## A model, from the ticket. It makes the cast in the real game, and rewords its announcement.
+// ## A plain model. It makes the cast in the real game, and rewords its announcement.
 
 fn plain_reply(game: Game, seat: Seat, number: Int) -> Text {
   // The asker is given the turn, in the first round, so that only the hoard can end the game.
