@@ -3,6 +3,7 @@ import ./deck { copies_of_effect, copies_of_target }
 import ./game { max_turns }
 import ./page { Effect, Target }
 import ./screen { columns, effect_word }
+import ./silence
 import ./treasury { pair_bonus }
 
 pub const welcome =
@@ -23,12 +24,14 @@ pub const help = """
   rejoin ROOM KEY     get your seat back after your connection drops
   leave               give up your seat
   rules, help, quit
-  If you send nothing for 30 minutes, you're disconnected. A blank line is enough to stay.
+  If you send nothing for {minutes(silence.limit)} minutes, you're disconnected. A blank line is enough to stay.
 
   """
 
-pub const silence_warning =
-  "You've been silent for 25 minutes. Press Enter within 5 more to stay connected.\n"
+pub const silence_warning = "You've been silent for {minutes(silence.before_warning)} minutes. "
+  + "Press Enter within {minutes(silence.after_warning)} more to stay connected.\n"
+
+fn minutes(time: Duration) -> Int { time.seconds() / 60 }
 
 table target_meaning(target: Target) -> Str {
   :caster  => "whoever opened the book"

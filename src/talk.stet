@@ -7,15 +7,12 @@ import ./command
 import ./guide
 import ./lobby { Shared }
 import ./room { ClientId }
+import ./silence
 
 const max_line_size = 256
 
-// People think, and wait for each other, so a client is warned before it's hung up on for silence.
-const silence_before_warning = 25m
-const silence_after_warning = 5m
-
 pub const options: listener.Options = listener.Options {
-  idle_timeout: silence_before_warning,
+  idle_timeout: silence.before_warning,
   read_timeout: 60s,
   shutdown_timeout: 4s,
   files_per_connection: 0,
@@ -51,13 +48,13 @@ pub fn handle_connection(edit connection: listener.Connection) {
       is_warned = true
 
       // The timeout counts from the client's last input, and the warning may have come late.
-      connection.idle_timeout = Clock.monotonic() - heard_at + silence_after_warning
+      connection.idle_timeout = Clock.monotonic() - heard_at + silence.after_warning
       continue
     } else continue
 
     heard_at = Clock.monotonic()
     is_warned = false
-    connection.idle_timeout = silence_before_warning
+    connection.idle_timeout = silence.before_warning
     run_line(session.client, line)
   }
 }
