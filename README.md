@@ -105,7 +105,7 @@ The server is for friendly company. It has no accounts, passwords or encryption,
 - **Tries.** A try changes nothing in the room. What the game foretells of a cast is what that cast would do, and doesn't depend on the order of the hoard below its top three.
 - **Turns.** A game accepts only a possible move from the player whose turn it is, and at most 36 of them. A refused move changes nothing. A room makes no move for a person that their connection didn't ask for, except to pass when they've left or are skipped.
 - **Keys.** A room gives a seat back only for that seat's key. A result can be found only with the key of a person who stayed in that game.
-- **Computers.** A computer chooses a move that a person could make, and its choice doesn't depend on others' unopened pages, the hoard below its top three or the frights to come. A hard one takes any sure win, and makes no sure loss before the last turn, as NOTES.md defines those.
+- **Computers.** A computer chooses a move that a person could make, and its choice doesn't depend on others' unopened pages, the hoard below its top three or the frights to come. A hard one takes any sure win, and makes no sure loss before the last turn. NOTES.md defines those two.
 
 ## What's only tested
 `stet test --scripts` checks the rest, by examples, by random games against plain models, and on simulated and real networks. The proved rules rely on some of these jobs.

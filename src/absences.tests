@@ -1,5 +1,6 @@
-// People come and go at one room over many short games. A plain model, written from NOTES.md, keeps
-// track of each key that was ever given out, and says what every rejoin and skip should be told.
+// People come and go at one room over many short games. A plain model, written from README.md and
+// NOTES.md, keeps track of each key that was ever given out, and says what every rejoin and skip
+// should be told.
 import random
 import tasks
 import ./command { Name }

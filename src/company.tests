@@ -1,5 +1,5 @@
-// People and computers come and go at one room. A plain model, written from NOTES.md, plays its own
-// copy of each game, and says exactly what every connection is sent at each step.
+// People and computers come and go at one room. A plain model, written from README.md and NOTES.md,
+// plays its own copy of each game, and says exactly what every connection is sent at each step.
 import random
 import ./command { Name }
 import ./computer { Level }

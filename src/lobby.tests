@@ -49,7 +49,7 @@ test "a stranger's 1,000 deserted games don't push out one that has been played 
   expect lobby.rooms.count((name, _) => name != "den") == 999
 }
 
-// A game as NOTES.md sees it. `lasted` is from its start until it was last deserted.
+// A game as the rules see it. `lasted` is from its start until it was last deserted.
 data Tracked {
   room_name: Name,
   guests: List<Guest>,
