@@ -110,7 +110,7 @@ The server is for friendly company. It has no accounts, passwords or encryption,
 ## What's only tested
 `stet test --scripts` checks the rest, by examples, by random games against plain models, and on simulated and real networks. The proved rules rely on some of these jobs.
 
-- The server reads each line, passes it to the right room and game, and sends each reply to the right players, with nobody else's pages or key.
+- The server reads each line, passes it to the right room and game, answers a try with the asker as the mover, and sends each reply to the right players, with nobody else's pages or key.
 - Boards and messages are worded correctly, each treasure has the right worth and charm, and the right winners are announced.
 - Leaving, being cut off and rejoining are noted, results are kept, deserted games are cleared away, and the limits on time and size hold.
 - Deals, keys and the order of play are fresh for each game or seat.
